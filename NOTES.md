@@ -1,0 +1,21 @@
+# Notes
+
+## Open questions
+- **What is "the measured range" when the files cover different ranges?** Impedance and bass depend
+  only on the impedance files, so they're judged wherever every driver's impedance was measured.
+  Flatness is judged only where every driver's loudness was measured too. One range for all three
+  would let a tweeter's short loudness sweep hide a dangerous dip in the bass.
+- **How much bass is too much?** The spec gives no figure, so the job has to. It names a frequency,
+  and how many dB the voltage at the tweeter must be below the amplifier's at that frequency and at
+  every measured one below it.
+- **What if no bass was measured at all?** Then the tweeter's limit can't be judged, and the job is
+  refused. Passing it unjudged seemed worse.
+
+## Rules that must always hold
+1. Every part on my shopping list is in stock, with enough for both speakers, even when one part is
+   used in several places.
+2. I'm never given a design whose impedance falls below my amplifier's limit.
+3. I'm never given a design that lets too much bass reach the tweeter.
+4. Nothing is judged at a frequency that I didn't measure.
+5. If I buy the printed parts and wire them as printed, I get the printed curves.
+6. I get the flattest safe design that was found, and I'm told whether every one was tried.

@@ -1,0 +1,78 @@
+// A driver's measurements, as FRD and ZMA files hold them: a frequency, a loudness or an impedance,
+// and a phase on each line.
+import ./band { Band }
+import ./complex { Complex }
+import ./mistake { Mistake }
+
+pub table Quantity | columns: Str {
+  loudness         | "Hz, dB and degrees"
+  impedance        | "Hz, ohms and degrees"
+}
+
+// An impedance is kept in decibels too, so that both kinds of curve are interpolated alike.
+data Point { hz: F64, decibels: F64, degrees: F64 }
+
+// The points rise in frequency, from one end of the band to the other.
+pub type Curve { pub readonly band: Band, points: List<Point> } where points.size >= 2
+
+pub fn Curve.parse(text: Str, quantity: Quantity) -> Curve {
+  var points = List<Point>()
+  for index, line in text.trim_prefix("\u{feff}").lines() {
+    row = line.trim()
+    if row.is_empty() or row[0] is '*' | '#' | ';' | '"' { continue }
+    if points.is_empty() and row[0].is_letter() { continue }  // These are the columns' titles.
+
+    point = parse_point(row, quantity, index + 1)
+    if points.last() is some(previous) and point.hz <= previous.hz {
+      fail Mistake { line: index + 1, message: "the frequencies must rise from line to line" }
+    }
+
+    points.push(point)
+  }
+
+  if points.size < 2 {
+    fail Mistake { message: "at least two frequencies must be measured" }
+  }
+
+  Curve { band: Band { low: points[0].hz, high: points[points.size - 1].hz }, points }
+}
+
+fn parse_point(row: Str, quantity: Quantity, line: Int) -> Point {
+  cells = row.replace(",", " ")
+  numbers = cells.words().map(word => word.to_float())
+  [some(hz), some(value), some(degrees)] = numbers
+    else fail Mistake { line, message: "expected three numbers: {quantity.columns}" }
+  if hz <= 0.0 {
+    fail Mistake { line, message: "a frequency must be above 0" }
+  }
+
+  if quantity is :loudness { return Point { hz, decibels: value, degrees: wrap(degrees) } }
+
+  if value <= 0.0 {
+    fail Mistake { line, message: "an impedance must be above 0" }
+  }
+
+  if wrap(degrees).abs() > 90.0 {
+    fail Mistake { line, message: "a driver's impedance must have a phase within 90 degrees of 0" }
+  }
+
+  Point { hz, decibels: 20.0 * value.log10(), degrees: wrap(degrees) }
+}
+
+// Returns the same angle, between -180 and 180 degrees.
+fn wrap(degrees: F64) -> F64 { (degrees + 180.0).floor_mod(360.0) - 180.0 }
+
+pub fn Curve.frequencies(self) -> List<F64> { @points.map(point => point.hz) }
+
+// Interpolates by pitch between the nearest measurements, turning the phase the shorter way round.
+// This is the only way to read a curve's values, and it never extrapolates.
+pub fn Curve.at(self, hz: F64) -> Complex {
+  proved require @band.has(hz)
+
+  next = 1 + @points[1..@points.size - 1].partition_point(point => point.hz < hz)
+  (below, above) = (@points[next - 1], @points[next])
+  share = (hz / below.hz).ln() / (above.hz / below.hz).ln()
+  decibels = below.decibels + share * (above.decibels - below.decibels)
+  degrees = below.degrees + share * wrap(above.degrees - below.degrees)
+  Complex.polar(F64(10.0).pow(decibels / 20.0), degrees)
+}

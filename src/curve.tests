@@ -1,0 +1,44 @@
+fn is_close(actual: Complex, magnitude: F64, degrees: F64) -> Bool {
+  (actual - Complex.polar(magnitude, degrees)).magnitude() < 1e-9 * magnitude
+}
+
+fn refusal(text: Str, quantity: Quantity) -> Text {
+  _ = Curve.parse(text, quantity) catch e { return "{e.line else 0}: {e.message}" }
+  "accepted"
+}
+
+test "reads what measuring programs export" {
+  text =
+    "\u{feff}* Exported\r\nFreq(Hz) SPL(dB) Phase\r\n\r\n100, 20, 10\r\n 200\t40\t-30\r\n4e2 0 0"
+  curve = Curve.parse(text, :loudness)
+  expect curve.band == Band { low: 100.0, high: 400.0 }
+  expect curve.frequencies() == [100.0, 200.0, 400.0]
+  expect is_close(curve.at(100.0), 10.0, 10.0)
+  expect is_close(curve.at(200.0), 100.0, -30.0)
+  expect is_close(curve.at(400.0), 1.0, 0.0)
+}
+
+test "interpolates by pitch" {
+  curve = Curve.parse("100 4 -20\n400 16 40\n1600 4 0", :impedance)
+  expect is_close(curve.at(200.0), 8.0, 10.0)
+  expect is_close(curve.at(800.0), 8.0, 20.0)
+}
+
+test "a phase that wraps between two points doesn't swing through zero" {
+  curve = Curve.parse("100 0 -170\n400 0 {each(170, -190, 530)}", :loudness)
+  expect is_close(curve.at(200.0), 1.0, 180.0)
+}
+
+test "refuses what can't be a measurement" {
+  expect refusal("100 80", :loudness) == "1: expected three numbers: Hz, dB and degrees"
+  expect refusal("1 8 0\nnan 8 0", :impedance) == "2: expected three numbers: Hz, ohms and degrees"
+  expect refusal("100,5 80,1 0,0", :loudness) == "1: expected three numbers: Hz, dB and degrees"
+  expect refusal("0 80 0", :loudness) == "1: a frequency must be above 0"
+  expect refusal("20 80 0\n{each(20, 19)} 80 0", :loudness)
+    == "2: the frequencies must rise from line to line"
+  expect refusal("20 0 0", :impedance) == "1: an impedance must be above 0"
+  expect refusal("20 8 {each(91, -91)}", :impedance)
+    == "1: a driver's impedance must have a phase within 90 degrees of 0"
+  expect refusal("20 8 350\n30 8 90", :impedance) == "accepted"
+  expect refusal(each("", "20 80 0"), :loudness) == "0: at least two frequencies must be measured"
+}

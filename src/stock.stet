@@ -1,0 +1,80 @@
+// The stock list: which parts can be had, and how many of each.
+import csv
+import ./component { Component, Kind }
+import ./mistake { Mistake }
+
+// `label` is the value as the stock list spells it, such as "1.5 mH".
+pub data Item { id: Text, label: Text, component: Component, count: Size }
+
+data Row { id: Text, value: Text, resistance: F64?, count: Int }
+
+Row is csv.Csv
+
+pub fn parse(text: Str) -> List<Item> {
+  read_rows(text) catch e {
+    match e {
+      Mistake(mistake) => fail mistake
+      csv.ParseError(error) => fail Mistake { line: error.line, message: "{error.kind.message()}" }
+      csv.RecordError(error) => fail Mistake { message: "{error}" }
+    }
+  }
+}
+
+fn read_rows(text: Str) -> List<Item> {
+  var reader = csv.named_reader(text, ','), items = List<Item>(), ids = Set<Text>()
+  reader.rename_columns(name => name.trim().lower_ascii())
+  while reader.next() {
+    row = reader.decode<Row>(csv.RecordOptions { trim_cells: true })
+
+    // A part that's listed twice could be counted twice.
+    if ids.has(row.id) {
+      fail Mistake { line: reader.line, message: "{row.id} is listed twice" }
+    }
+
+    ids.add(row.id)
+    items.push(item_of(row, reader.line))
+  }
+
+  items
+}
+
+fn item_of(row: Row, line: Int) -> Item {
+  if row.id.is_empty() { fail Mistake { line, message: "a part needs an id" } }
+  count = Size.of(row.count) else fail Mistake { line, message: "the count is out of range" }
+  (kind, value) = parse_value(row.value)
+    else fail Mistake { line, message: "expected a value above 0, as in 1.5 mH, 4.7 uF or 3.3 ohm" }
+
+  resistance = row.resistance else 0.0
+  if resistance < 0.0 or not resistance.is_finite() {
+    fail Mistake { line, message: "a resistance must be a number of ohms, and not negative" }
+  }
+
+  if kind is :coil and resistance == 0.0 {
+    fail Mistake { line, message: "a coil needs the resistance of its wire" }
+  }
+
+  if kind is :resistor and resistance != 0.0 {
+    fail Mistake { line, message: "a resistor's ohms go in the value column alone" }
+  }
+
+  Item { id: row.id, label: row.value, component: Component { kind, value, resistance }, count }
+}
+
+// Returns the kind of part that a unit measures, and its size in henries, farads or ohms.
+table unit(symbol: Str) -> (Kind, F64)? {
+  "mH"                                       => (:coil, 1e-3)
+  "uH" or "µH" or "μH"                       => (:coil, 1e-6)
+  "uF" or "µF" or "μF"                       => (:capacitor, 1e-6)
+  "nF"                                       => (:capacitor, 1e-9)
+  "ohm" or "ohms" or "\u{3a9}" or "\u{2126}" => (:resistor, 1.0)
+  else                                       => none
+}
+
+fn parse_value(text: Str) -> (Kind, F64)? {
+  digits = text.skip(0, number_characters)
+  (kind, scale) = try unit(text[digits..].trim())
+  value = (try text[..digits].to_float()) * scale
+  if value > 0.0 { (kind, value) } else { none }
+}
+
+const number_characters = ascii_set("0123456789.")

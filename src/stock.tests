@@ -1,0 +1,55 @@
+const header = "id,value,resistance,count\n"
+
+fn refusal(text: Str) -> Text {
+  _ = parse(text) catch e { return "{e.line else 0}: {e.message}" }
+  "accepted"
+}
+
+test "reads each kind of part, and ignores columns that it doesn't need" {
+  items =
+    parse("ID, Value, Resistance, Count, Shelf\nA, 2 mH, 0.4, 6, top\nB,4µF,,0,\nC,3.3 ohm,,3,")
+  expect items == [
+    Item {
+      id: "A",
+      label: "2 mH",
+      component: Component { kind: :coil, value: 2e-3, resistance: 0.4 },
+      count: 6,
+    },
+    Item {
+      id: "B",
+      label: "4µF",
+      component: Component { kind: :capacitor, value: 4e-6 },
+      count: 0,
+    },
+    Item {
+      id: "C",
+      label: "3.3 ohm",
+      component: Component { kind: :resistor, value: 3.3 },
+      count: 3,
+    },
+  ]
+}
+
+test "units are scaled" {
+  expect parse_value("500 uH") is some((:coil, henries)) and henries.is_near(5e-4, 1e-15)
+  expect parse_value("470nF") is some((:capacitor, farads)) and farads.is_near(4.7e-7, 1e-18)
+}
+
+test "refuses a part that can't be used as it's written" {
+  expect refusal(header + "A,1 uF,,2\nA,2 uF,,2") == "3: A is listed twice"
+  expect refusal(header + ",1 uF,,2") == "2: a part needs an id"
+  expect refusal(header + "A,1 uF,,-2") == "2: the count is out of range"
+  expect refusal(header + "A,{each("4.7", "0 uF", "-1 uF", "1 MH", "uF")},,2")
+    == "2: expected a value above 0, as in 1.5 mH, 4.7 uF or 3.3 ohm"
+  expect refusal(header + "A,1 uF,{each("-0.1", "nan", "inf")},2")
+    == "2: a resistance must be a number of ohms, and not negative"
+  expect refusal(header + "A,1 mH,{each("", "0")},2")
+    == "2: a coil needs the resistance of its wire"
+  expect refusal(header + "A,1 ohm,1,2") == "2: a resistor's ohms go in the value column alone"
+}
+
+test "refuses a table that's malformed" {
+  expect refusal(header + "A,1 uF,2") == "2: a row has a different number of cells than the header"
+  expect refusal("id,value,resistance\nA,1 uF,2")
+    == "0: count: there's no column with this name, on line 2"
+}

@@ -1,0 +1,47 @@
+import ./statement
+
+// Semicolons stand for line breaks.
+fn parse(body: Str) -> Layout {
+  statements = statement.split("layout trial\n" + body.replace(";", "\n"))
+  Layout.parse(statements[0], statements[1..], ["low", "high"])
+}
+
+fn refusal(body: Str) -> Text {
+  _ = parse(body) catch e { return "{e.line else 0}: {e.message}" }
+  "accepted"
+}
+
+const direct = "connect low amp ground; connect high amp ground"
+
+test "numbers the nodes, and puts the drivers in the job's order" {
+  layout = parse("capacitor C1 amp t; connect high ground t; connect low amp ground")
+  expect layout.nodes == ["ground", "amp", "t"]
+  expect layout.parts == [Part { name: "C1", kind: :capacitor, ends: Ends { from: amp, to: 2 } }]
+  expect layout.drivers == [Ends { from: amp, to: ground }, Ends { from: ground, to: 2 }]
+}
+
+test "a series crossover is a layout too" {
+  expect refusal("connect high amp m; coil L1 amp m; connect low m ground; capacitor C1 m ground")
+    == "accepted"
+}
+
+test "every driver is connected once, and every part has its own name" {
+  expect refusal("connect low amp ground") == "1: trial doesn't connect high"
+  expect refusal("{direct}; connect low amp ground") == "4: low is connected twice"
+  expect refusal("connect mid amp ground") == "2: no driver is named mid"
+  expect refusal("coil L amp a; resistor L a ground") == "3: two parts are named L"
+  expect refusal("coil L amp amp") == "2: both ends are on the same node"
+  expect refusal(each("diode D amp a", "coil L amp"))
+    == "2: expected coil, capacitor, resistor or connect, and then a name and two nodes"
+}
+
+test "a node that carries no current is refused" {
+  stray = each(
+    "coil L amp x",                                                    // a loose end
+    "coil L x y; capacitor C x y",                                     // an island
+    "coil L x ground; capacitor C x ground",                           // a loop that's never driven
+    "coil L amp x; capacitor C amp x",                                 // a loop with no way back
+    "coil L amp a; coil M a ground; resistor R a x; capacitor C x a",  // a loop off the side
+  )
+  expect refusal("{direct}; {stray}") == "1: in trial, no current can flow through node x"
+}

@@ -1,0 +1,61 @@
+const sample = """
+  amplifier 4 ohm  # from its manual
+  flatten 80 to 16000 Hz
+  driver low a.frd a.zma
+  driver high b.frd b.zma
+  protect high by 20 dB up to 500 Hz
+  layout bare
+    connect low amp ground
+    connect high amp ground
+  layout simple
+    capacitor C1 amp t
+    connect low amp ground
+    connect high t ground
+  """
+
+// Returns what's wrong with the sample once some of its text is replaced.
+fn refusal(before: Str, after: Str) -> Text {
+  _ = Job.parse(sample.replace(before, after)) catch e { return "{e.line else 0}: {e.message}" }
+  "accepted"
+}
+
+test "reads a job" {
+  job = Job.parse(sample)
+  expect job.least_ohms == 4.0 and job.level is none
+  expect job.flatten == Band { low: 80.0, high: 16000.0 }
+  expect job.drivers[1] == DriverFiles { name: "high", loudness: "b.frd", impedance: "b.zma" }
+  expect job.protections == [Protection { driver: 1, cut: 20.0, up_to: 500.0 }]
+  expect job.layouts.map(each_layout => "{each_layout.name} {each_layout.parts.size}")
+    == ["bare 0", "simple 1"]
+  expect Job.parse("level 86.5 dB\n{sample}").level == 86.5
+}
+
+test "no limit may be left out" {
+  expect refusal("amplifier", "#") == "0: `amplifier N ohm` is needed, above the layouts"
+  expect refusal("protect", "#")
+    == "0: `protect DRIVER by N dB up to N Hz` is needed, above the layouts"
+  expect refusal("flatten", "#") == "0: `flatten N to N Hz` is needed, above the layouts"
+  expect refusal(sample[(sample.find_bytes("layout") else 0)..], "")
+    == "0: at least one `layout NAME` is needed"
+}
+
+test "a mistake is reported with its line" {
+  expect refusal("4 ohm", "4") == "1: expected `amplifier N ohm`"
+  expect refusal("4 ohm", "nan ohm") == "1: nan isn't a number above 0"
+  expect refusal("# from its manual", "\namplifier 2 ohms") == "2: amplifier is given twice"
+  expect refusal("flatten", "smooth")
+    == "2: expected amplifier, flatten, level, driver, protect or layout"
+  expect refusal("80 to", "20000 to") == "2: the lower frequency must come first"
+  expect refusal("driver high", "driver low") == "4: two drivers are named low"
+  expect refusal("protect high", "protect top") == "5: no driver above is named top"
+  expect refusal("by 20", "by -20") == "5: -20 isn't a number above 0"
+  expect refusal("layout simple", "layout bare") == "9: two layouts are named bare"
+  expect refusal("layout simple", "layout") == "9: expected `layout NAME`, with a one-word name"
+}
+
+test "a damaged job is read or refused, with no crash" (position: u16, byte: u8?) {
+  var bytes = copy sample.bytes
+  index = Int(position) % bytes.size
+  if byte is some(new) { bytes[index] = new } else { bytes.truncate(index) }
+  _ = Job.parse(bytes.utf8_lossy()) catch e { expect not e.message.is_empty() }
+}

@@ -3,6 +3,10 @@
 // Both ends are part of the band.
 pub data Band { low: F64, high: F64 } where 0.0 < low <= high
 
+pub Band is Shown {
+  fn text(self) -> Text { "{@low.round_to(1)} to {@high.round_to(1)} Hz" }
+}
+
 pub fn Band.between(low: F64, high: F64) -> Band? {
   if 0.0 < low <= high { Band { low, high } } else { none }
 }

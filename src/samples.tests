@@ -1,4 +1,7 @@
 // Inputs that several modules' tests share.
+import ./bench { Bench, Driver }
+import ./curve { Curve }
+import ./job { Job }
 import ./layout { Layout }
 import ./statement
 
@@ -6,4 +9,27 @@ import ./statement
 pub fn layout_of(body: Str, drivers: [Text] = ["woofer", "tweeter"]) -> Layout {
   statements = statement.split("layout trial\n" + body.replace(";", "\n"))
   Layout.parse(statements[0], statements[1..], drivers)
+}
+
+// The texts are those of an FRD and a ZMA file, with semicolons for line breaks.
+pub fn driver_of(name: Str, loudness: Str, impedance: Str) -> Driver {
+  Driver {
+    name,
+    loudness: Curve.parse(loudness.replace(";", "\n"), :loudness),
+    impedance: Curve.parse(impedance.replace(";", "\n"), :impedance),
+  }
+}
+
+// A driver that's 90 dB loud and a plain 8 ohms, from 20 Hz to 20 kHz.
+pub fn ideal(name: Str) -> Driver { driver_of(name, "20 90 0; 20000 90 0", "20 8 0; 20000 8 0") }
+
+// `settings` are lines of a job file, with semicolons for line breaks.
+pub fn bench_of(
+  settings: Str,
+  woofer: Driver = ideal("woofer"),
+  tweeter: Driver = ideal("tweeter"),
+) -> Bench {
+  text = "driver woofer - -; driver tweeter - -; {settings}; "
+    + "layout bare; connect woofer amp ground; connect tweeter amp ground"
+  Bench(Job.parse(text.replace(";", "\n")), [woofer, tweeter])
 }

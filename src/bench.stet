@@ -1,0 +1,112 @@
+// The measured drivers, and what's asked of them, cut down to the frequencies that were measured.
+import ./band { Band }
+import ./complex { Complex }
+import ./curve { Curve }
+import ./job { Job, Protection }
+import ./mistake { Mistake }
+
+pub data Driver { name: Text, loudness: Curve, impedance: Curve }
+
+// `load` is the amplifier's load in ohms. `cut` is how many dB a driver's voltage is below the
+// amplifier's.
+pub type Subject = load | cut(Size)
+
+// The subject has to be at least `least`, throughout the band.
+pub data Limit { subject: Subject, least: F64, band: Band }
+
+pub type Bench {
+  pub readonly drivers: List<Driver>,
+  pub readonly electrical: Band,  // Where the circuit can be solved.
+  pub readonly acoustic: Band,    // Where the sound can be worked out too.
+  pub readonly flatten: Band,
+  pub readonly level: F64?,
+  pub readonly limits: List<Limit>,
+}
+  // Every band that's judged was measured, for every driver.
+  claim every driver in @drivers {
+    driver.impedance.band.covers(@electrical) and driver.loudness.band.covers(@acoustic)
+  }
+  claim @electrical.covers(@acoustic) and @acoustic.covers(@flatten)
+  claim every limit in @limits { @electrical.covers(limit.band) }
+
+pub fn Bench.new(job: Job, take drivers: List<Driver>) -> Bench {
+  require drivers.size > 0
+
+  // The amplifier's limit applies wherever every impedance was measured.
+  claim if succeeds {
+    result.limits.size == 1 + job.protections.size and identical(result.limits[0], Limit {
+      subject: :load,
+      least: job.least_ohms,
+      band: result.electrical,
+    })
+  }
+
+  claim if succeeds {
+    every hz: F64 {
+      result.electrical.has(hz) == every driver in result.drivers { driver.impedance.band.has(hz) }
+    }
+  }
+
+  // Each protection applies at all of those frequencies, up to its own.
+  claim if succeeds {
+    every index, protection in job.protections {
+      enforces(result.limits[index + 1], protection, result.electrical)
+    }
+  }
+
+  electrical = common_band(drivers[0].impedance.band, drivers.map(driver => driver.impedance.band))
+    else fail Mistake { message: "the drivers' impedance files have no frequency in common" }
+  acoustic = common_band(electrical, drivers.map(driver => driver.loudness.band))
+    else fail Mistake { message: "the loudness and impedance files have no frequency in common" }
+  flatten = acoustic.overlap(job.flatten)
+    else fail Mistake { message: "the band to flatten is outside the measured {acoustic}" }
+
+  var limits: List<Limit> = [Limit { subject: :load, least: job.least_ohms, band: electrical }]
+  for protection in job.protections {
+    band = Band.between(electrical.low, min(protection.up_to, electrical.high)) else fail Mistake {
+      message: "can't protect {drivers[protection.driver].name} up to {protection.up_to} Hz, as "
+        + "impedance was measured for every driver only over {electrical}",
+    }
+
+    limits.push(Limit { subject: :cut(protection.driver), least: protection.cut, band })
+  }
+
+  Bench { drivers, electrical, acoustic, flatten, level: job.level, limits }
+}
+
+spec fn enforces(limit: Limit, protection: Protection, measured: Band) -> Bool {
+  limit.subject == :cut(protection.driver)
+    and identical(limit.least, protection.cut)
+    and limit.band.low == measured.low
+    and limit.band.high == min(protection.up_to, measured.high)
+}
+
+fn common_band(first: Band, others: [Band]) -> Band? {
+  claim if result is some(common) {
+    every hz: F64 {
+      common.has(hz) == (first.has(hz) and every band in others { band.has(hz) })
+    }
+  }
+
+  claim if result is some(common) {
+    first.covers(common) and every band in others { band.covers(common) }
+  }
+
+  var common = first
+  for band in others { common = try common.overlap(band) }
+  common
+}
+
+// Each driver's admittance.
+pub fn Bench.loads(self, hz: F64) -> List<Complex> {
+  proved require @electrical.has(hz)
+
+  @drivers.map(driver => driver.impedance.at(hz).inverse())
+}
+
+// Each driver's sound pressure when it's connected straight to the amplifier.
+pub fn Bench.sounds(self, hz: F64) -> List<Complex> {
+  proved require @acoustic.has(hz)
+
+  @drivers.map(driver => driver.loudness.at(hz))
+}

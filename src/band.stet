@@ -52,7 +52,15 @@ pub fn Band.sweep(self, per_octave: F64) -> List<F64> {
   claim every hz in result { @has(hz) }
 
   needed = (@octaves() * per_octave).ceil().to_int() else panic("a band's ends are finite")
-  steps = max(needed, 1)
+  @divide(max(needed, 1))
+}
+
+// Returns the ends of this many steps, which are equal in pitch.
+pub fn Band.divide(self, steps: Int) -> List<F64> {
+  require steps >= 1
+  claim result.size == steps + 1
+  claim every hz in result { @has(hz) }
+
   List.filled_by(steps + 1, step => @at(F64(step) / F64(steps)))
 }
 

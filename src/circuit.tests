@@ -1,14 +1,10 @@
 import math { tau }
 import ./component { Kind }
-import ./samples { layout_of }
+import ./samples { capacitor, coil, layout_of, resistor }
 
 const eight_ohms = Complex { re: 0.125, im: 0.0 }
 
 fn is_close(a: Complex, b: Complex) -> Bool { (a - b).magnitude() <= 1e-9 * b.magnitude() }
-
-fn coil(henries: F64) -> Component { Component { kind: :coil, value: henries } }
-fn capacitor(farads: F64) -> Component { Component { kind: :capacitor, value: farads } }
-fn resistor(ohms: F64) -> Component { Component { kind: :resistor, value: ohms } }
 
 test "a first-order crossover, series or parallel, sums to the input and is a constant load" {
   layout = layout_of(

@@ -1,5 +1,6 @@
 // Inputs that several modules' tests share.
 import ./bench { Bench, Driver }
+import ./component { Component }
 import ./curve { Curve }
 import ./job { Job }
 import ./layout { Layout }
@@ -33,3 +34,13 @@ pub fn bench_of(
     + "layout bare; connect woofer amp ground; connect tweeter amp ground"
   Bench(Job.parse(text.replace(";", "\n")), [woofer, tweeter])
 }
+
+pub fn coil(henries: F64, resistance: F64 = 0.0) -> Component {
+  Component { kind: :coil, value: henries, resistance }
+}
+
+pub fn capacitor(farads: F64) -> Component { Component { kind: :capacitor, value: farads } }
+pub fn resistor(ohms: F64) -> Component { Component { kind: :resistor, value: ohms } }
+
+pub const first_order =
+  "coil L1 amp w; connect woofer w ground; capacitor C1 amp t; connect tweeter t ground"

@@ -1,0 +1,127 @@
+// Finds where a crossover comes closest to harming the amplifier or a driver.
+import ./band { Band }
+import ./bench { Bench, Limit, Subject }
+import ./circuit { Circuit }
+
+pub data Reading { hz: F64, value: F64 }
+
+pub data Finding { limit: Limit, lowest: Reading }
+
+// A value that couldn't be calculated is NaN, which doesn't meet any limit.
+pub fn Finding.is_met(self) -> Bool { @lowest.value >= @limit.least }
+
+const sweep_per_octave = 96.0
+const narrowest_dip_in_octaves = 1e-6
+const rounding_error = 1e-9
+
+// The subject's value, at the frequency that the circuit was last solved for.
+pub fn value_of(subject: Subject, solved: Circuit) -> F64 {
+  match subject {
+    :load => solved.impedance().magnitude()
+    :cut(driver) => -solved.drive(driver).decibels()
+  }
+}
+
+// Looks for the lowest value in the limit's band: at each checkpoint, and then between them, since
+// a sharp resonance can be far deeper than the checkpoints beside it.
+pub fn inspect(bench: Bench, circuit: Circuit, limit: Limit) -> Finding {
+  proved require bench.electrical.covers(limit.band)
+
+  claim identical(result.limit, limit) and limit.band.has(result.lowest.hz)
+  claim if result.is_met() {
+    every hz in checkpoints(bench, limit.band) {
+      measure(bench, circuit, limit.subject, hz) >= limit.least
+    }
+  }
+
+  readings = read_all(bench, circuit, limit, checkpoints(bench, limit.band))
+  var lowest = readings[lowest_of(readings)]
+  for index in 0..readings.size {
+    if not is_dip(readings, index) { continue }
+    bottom = follow_dip(bench, circuit, limit, readings, index)
+    if is_lower(bottom.value, lowest.value) { lowest = bottom }
+  }
+
+  Finding { limit, lowest }
+}
+
+// A fine sweep of the band, and every frequency in it at which an impedance was measured.
+pub fn checkpoints(bench: Bench, band: Band) -> List<F64> {
+  claim result.size >= 1
+  claim every hz in result { band.has(hz) }
+
+  measured = bench.drivers.flat_map(driver => driver.impedance.frequencies())
+  var all = band.sweep(sweep_per_octave) + measured.filter(hz => band.has(hz))
+  all.sort_by(hz => hz)
+  all.dedup()
+  all
+}
+
+pub fn measure(bench: Bench, circuit: Circuit, subject: Subject, hz: F64) -> F64 {
+  proved require bench.electrical.has(hz)
+
+  var solved = copy circuit
+  solved.solve(hz, bench.loads(hz))
+  value_of(subject, solved)
+}
+
+fn read_all(bench: Bench, circuit: Circuit, limit: Limit, frequencies: [F64]) -> List<Reading> {
+  proved require every hz in frequencies { bench.electrical.has(hz) }
+
+  frequencies.map(hz => Reading { hz, value: measure(bench, circuit, limit.subject, hz) })
+}
+
+// NaN counts as the lowest of all, so that it can't be passed over.
+fn is_lower(value: F64, other: F64) -> Bool {
+  value < other or value.is_nan() and not other.is_nan()
+}
+
+fn lowest_of(readings: [Reading]) -> Size {
+  require readings.size > 0
+  claim result < readings.size
+  claim every reading in readings { not is_lower(reading.value, readings[result].value) }
+
+  var lowest = 0
+  for index, reading in readings {
+    if is_lower(reading.value, readings[lowest].value) { lowest = index }
+  }
+
+  lowest
+}
+
+// A tie counts for both readings. Two checkpoints may differ only by rounding, and the bottom could
+// then be on either side of them.
+fn is_dip(readings: [Reading], index: Size) -> Bool {
+  value = readings[index].value - rounding_error
+  (index == 0 or value <= readings[index - 1].value)
+    and (index == readings.size - 1 or value <= readings[index + 1].value)
+}
+
+// Sweeps ever narrower windows around the dip at `index`, and returns the lowest reading.
+fn follow_dip(
+  bench: Bench,
+  circuit: Circuit,
+  limit: Limit,
+  readings: [Reading],
+  index: Size,
+) -> Reading {
+  proved require bench.electrical.covers(limit.band)
+  proved require every reading in readings { limit.band.has(reading.hz) }
+  claim limit.band.has(result.hz)
+
+  var lowest = readings[index], window = window_around(readings, index)
+  while window.octaves() > narrowest_dip_in_octaves {
+    invariant limit.band.covers(window) and limit.band.has(lowest.hz)
+
+    closer = read_all(bench, circuit, limit, window.divide(8))
+    bottom = lowest_of(closer)
+    if is_lower(closer[bottom].value, lowest.value) { lowest = closer[bottom] }
+    window = window_around(closer, bottom)
+  }
+
+  lowest
+}
+
+fn window_around(readings: [Reading], index: Size) -> Band {
+  Band { low: readings[max(index - 1, 0)].hz, high: readings[min(index + 1, readings.size - 1)].hz }
+}

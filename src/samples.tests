@@ -44,3 +44,6 @@ pub fn resistor(ohms: F64) -> Component { Component { kind: :resistor, value: oh
 
 pub const first_order =
   "coil L1 amp w; connect woofer w ground; capacitor C1 amp t; connect tweeter t ground"
+
+pub const second_order = "coil L1 amp w; capacitor C1 w ground; connect woofer w ground; "
+  + "capacitor C2 amp t; coil L2 t ground; connect tweeter t ground"

@@ -5,6 +5,7 @@ import ./curve { Curve }
 import ./job { Job }
 import ./layout { Layout }
 import ./statement
+import ./stock { Item }
 
 // Semicolons stand for line breaks.
 pub fn layout_of(body: Str, drivers: [Text] = ["woofer", "tweeter"]) -> Layout {
@@ -47,3 +48,8 @@ pub const first_order =
 
 pub const second_order = "coil L1 amp w; capacitor C1 w ground; connect woofer w ground; "
   + "capacitor C2 amp t; coil L2 t ground; connect tweeter t ground"
+
+// The rows have an id, a value, a resistance and a count, with semicolons for line breaks.
+pub fn stock_of(rows: Str) -> List<Item> {
+  stock.parse("id,value,resistance,count\n" + rows.replace(";", "\n"))
+}

@@ -1,0 +1,75 @@
+// The one gate between the search and the technician. Only `judge` can make a Design.
+import ./bench { Bench }
+import ./circuit { Circuit }
+import ./layout { Layout }
+import ./response { Flatness }
+import ./safety { Finding }
+import ./shopping { Purchase }
+import ./stock { Item }
+
+// A position in the stock list for each of a layout's parts, and a polarity for each driver.
+pub data Choice { picks: List<Size>, reversed: List<Bool> }
+
+pub type Design {
+  pub readonly layout: Layout,
+  pub readonly choice: Choice,
+  pub readonly purchases: List<Purchase>,
+  pub readonly findings: List<Finding>,
+  pub readonly flatness: Flatness,
+}
+  claim every finding in @findings { finding.lowest.value >= finding.limit.least }
+
+pub type Verdict =
+  | approved(Design)
+  | out_of_stock
+  | unsafe(List<Finding>)  // These are the limits that it breaks.
+  | incalculable           // Somewhere, its sound cancels exactly or is too extreme for a float.
+
+pub fn judge(bench: Bench, stock: [Item], layout: Layout, choice: Choice) -> Verdict {
+  require fits(stock, layout, choice)
+
+  claim if result is :approved(design) {
+    design.choice == choice
+      and identical(design.layout, layout)
+      and shopping.is_list_for(design.purchases, stock, choice.picks)
+  }
+
+  claim if result is :approved(_) {
+    every limit in bench.limits {
+      every hz in safety.checkpoints(bench, limit.band) {
+        safety.measure(bench, circuit_of(stock, layout, choice), limit.subject, hz) >= limit.least
+      }
+    }
+  }
+
+  // It's only called unsafe for breaking a limit at a frequency that was measured.
+  claim if result is :unsafe(faults) {
+    faults.size > 0 and every fault in faults {
+      not fault.is_met()
+        and every driver in bench.drivers { driver.impedance.band.has(fault.lowest.hz) }
+    }
+  }
+
+  purchases = shopping.purchases(stock, choice.picks) else return :out_of_stock
+  circuit = circuit_of(stock, layout, choice)
+  findings = bench.limits.map(limit => safety.inspect(bench, circuit, limit))
+  faults = findings.filter(finding => not finding.is_met())
+  if not faults.is_empty() { return :unsafe(faults) }
+
+  flatness = response.flatness(bench, circuit, choice.reversed)
+  if not flatness.ripple.is_finite() { return :incalculable }
+  :approved(Design { layout, choice, purchases, findings, flatness })
+}
+
+// Whether each part is given a stock item of its own kind, and each driver a polarity.
+fn fits(stock: [Item], layout: Layout, choice: Choice) -> Bool {
+  choice.reversed.size == layout.drivers.size
+    and choice.picks.size == layout.parts.size
+    and every index, pick in choice.picks {
+      pick < stock.size and stock[pick].component.kind == layout.parts[index].kind
+    }
+}
+
+pub fn circuit_of(stock: [Item], layout: Layout, choice: Choice) -> Circuit {
+  Circuit(layout, choice.picks.map(pick => stock[pick].component))
+}

@@ -1,0 +1,37 @@
+import ./bench { Subject }
+import ./samples { bench_of, first_order, layout_of, stock_of }
+
+fn verdict(least_ohms: F64, coil: Size, capacitor: Size) -> Verdict {
+  bench = bench_of(
+    "amplifier {least_ohms} ohm; flatten 100 to 10000 Hz; protect tweeter by 12 dB up to 400 Hz"
+  )
+  stock = stock_of("L,0.64 mH,0.01,2; C,10 uF,,2; big,40 uF,,2; last,10 uF,,1")
+  judge(bench, stock, layout_of(first_order), Choice {
+    picks: [coil, capacitor],
+    reversed: [false, false],
+  })
+}
+
+fn broken(verdict: Verdict) -> List<Subject> {
+  :unsafe(faults) = verdict else return []
+  faults.map(fault => fault.limit.subject)
+}
+
+test "a safe design is approved, with its shopping list" {
+  :approved(design) = verdict(7.9, 0, 1) else panic("it should be approved")
+  expect design.purchases == [Purchase { item: 0, quantity: 2 }, Purchase { item: 1, quantity: 2 }]
+  expect design.findings.size == 2 and design.flatness.ripple < 0.02
+}
+
+test "each broken limit is named" {
+  expect broken(verdict(8.1, 0, 1)) == [:load]
+  expect broken(verdict(4.0, 0, 2)) == [:cut(1)]
+  expect broken(verdict(7.9, 0, 2)) == [:load, :cut(1)]
+}
+
+test "the last one in stock won't do for a pair" { expect verdict(4.0, 0, 3) is :out_of_stock }
+
+test "a part of the wrong kind doesn't fit" {
+  stock = stock_of("L,0.64 mH,0.01,2; C,10 uF,,2")
+  expect not fits(stock, layout_of(first_order), Choice { picks: [1, 0], reversed: [false, false] })
+}

@@ -1,0 +1,89 @@
+// Scores choices quickly, for the search. It looks at fewer frequencies than `design.judge`, which
+// has the last word on safety.
+import random
+import ./bench { Bench, Limit }
+import ./complex { Complex }
+import ./design { Choice }
+import ./layout { Layout }
+import ./response { Deviation }
+import ./safety
+import ./stock { Item }
+
+// Lower is better, and any safe choice beats any unsafe one. `shortfall` is the most dB by which a
+// limit is missed, and `squares` is the sum of the sound's squared deviations.
+pub data Score { shortfall: F64, squares: F64 }
+
+pub Score is Ordered
+
+pub const worst = Score { shortfall: F64.infinity(), squares: F64.infinity() }
+
+// The drivers at one frequency. It has `sounds` only if it counts toward flatness.
+data Probe { hz: F64, loads: List<Complex>, sounds: List<Complex>? = none }
+
+pub type Scout {
+  pub readonly bench: read Bench,
+  pub readonly stock: [Item],
+  pub readonly layout: read Layout,
+  probes: List<Probe>,
+}
+
+pub fn Scout.new(bench: Bench, stock: [Item], layout: Layout) -> Scout {
+  var probes = response.judged_frequencies(bench)
+    .map(hz => Probe { hz, loads: bench.loads(hz), sounds: bench.sounds(hz) })
+  for hz in bench.electrical.sweep(6.0) {
+    if not bench.flatten.has(hz) { probes.push(Probe { hz, loads: bench.loads(hz) }) }
+  }
+
+  // Spread across the band, the first few probes are enough to rule most choices out.
+  var rng = random.new(0)
+  rng.shuffle(edit probes)
+
+  var scout = Scout { bench, stock, layout, probes }
+  for limit in bench.limits { _ = scout.watch(limit.band.high) }
+  scout
+}
+
+// Checks the limits at this frequency too, from now on. Returns false if it already did.
+pub fn Scout.watch(edit self, hz: F64) -> Bool {
+  require @bench.electrical.has(hz)
+
+  if @probes.any(probe => probe.hz == hz) { return false }
+  @probes.insert(0, Probe { hz, loads: @bench.loads(hz) })
+  true
+}
+
+// Returns the choice's score if it's below `bar`. Both parts of a score only grow from probe to
+// probe, so this can stop as soon as it reaches the bar.
+pub fn Scout.score_below(self, choice: Choice, bar: Score) -> Score? {
+  var circuit = design.circuit_of(@stock, @layout, choice)
+  var deviation = Deviation(@bench.level), score = Score { shortfall: 0.0, squares: 0.0 }
+  for probe in @probes {
+    circuit.solve(probe.hz, probe.loads)
+    for limit in @bench.limits {
+      if not limit.band.has(probe.hz) { continue }
+      score.shortfall =
+        max(score.shortfall, shortfall(limit, safety.value_of(limit.subject, circuit)))
+    }
+
+    if probe.sounds is some(sounds) {
+      deviation.add(response.summed_level(circuit, sounds, choice.reversed))
+      score.squares = deviation.squares
+    }
+
+    if score.shortfall.is_nan() or not score.squares.is_finite() or score >= bar { return none }
+  }
+
+  score
+}
+
+pub fn Scout.thinks_safe(self, choice: Choice) -> Bool {
+  @score_below(choice, worst) is some(score) and score.shortfall == 0.0
+}
+
+fn shortfall(limit: Limit, value: F64) -> F64 {
+  if value >= limit.least { return 0.0 }
+  match limit.subject {
+    :load => 20.0 * (limit.least / value).log10()
+    :cut(_) => limit.least - value
+  }
+}

@@ -1,0 +1,89 @@
+import ./design { Design }
+import ./samples { bench_of, driver_of, first_order, layout_of, second_order, stock_of }
+
+const settings = "amplifier 4 ohm; flatten 200 to 10000 Hz; protect tweeter by 12 dB up to 400 Hz"
+
+fn approved(outcome: Outcome) -> Design? {
+  if outcome is :tried_all(:approved(found)) { found } else { none }
+}
+
+fn ids(found: Design?, stock: [Item]) -> Text {
+  picks = found?.choice.picks else return "none"
+  picks.map(pick => stock[pick].id).join(" ")
+}
+
+test "finds the textbook crossover, and reverses its tweeter" {
+  stock = stock_of(
+    "L1,0.8 mH,0.001,4; L2,1.28 mH,0.001,4; L3,3 mH,0.001,4; C1,2 uF,,4; C2,5 uF,,4; C3,15 uF,,4"
+  )
+  found = approved(best_design(bench_of(settings), stock, layout_of(second_order)))
+  expect ids(found, stock) == "L2 C2 C2 L2"
+  expect found?.choice.reversed == some([false, true].list())
+}
+
+test "an item isn't used twice if there are only three" {
+  stock = stock_of("L,1.28 mH,0.001,4; C,5 uF,,3; other,5.6 uF,,2")
+  found = approved(best_design(bench_of(settings), stock, layout_of(second_order)))
+  expect ids(found, stock) is "L C other L" | "L other C L"
+}
+
+test "says which kind of part is short" {
+  stock = stock_of("L,1 mH,0.1,4; A,5 uF,,3; B,6 uF,,1; C,7 uF,,1")
+  expect best_design(bench_of(settings), stock, layout_of(second_order))
+    is :short(Shortage { kind: :capacitor, needed: 2, available: 1 })
+}
+
+test "the flattest choice gives way when it's unsafe at one narrow spot" {
+  stock = stock_of("flat,0.64 mH,0.01,2; lossy,0.64 mH,2.5,2; C,10 uF,,2")
+  layout = layout_of(first_order)
+  expect ids(approved(best_design(bench_of(settings), stock, layout)), stock) == "flat C"
+
+  woofer =
+    driver_of("woofer", "20 90 0; 20000 90 0", "20 8 0; 50.01 8 0; 50.02 2 0; 50.03 8 0; 20000 8 0")
+  expect ids(approved(best_design(bench_of(settings, woofer: woofer), stock, layout)), stock)
+    == "lossy C"
+}
+
+test "a stock of parts that can't be calculated gives no design" {
+  stock = stock_of("L,1 mH,0.1,2; C,1{"0".repeat(300)} uF,,2")
+  expect best_design(bench_of(settings), stock, layout_of(first_order)) is :tried_all(:incalculable)
+}
+
+type Step = Int where 1 <= it <= 12
+type Count = Int where 1 <= it <= 4
+
+// The plain way is to put every choice and all four polarities before the judge.
+test "matches judging every choice" (values: [Step; 4], counts: [Count; 3], ohms: Step, cut: Step) {
+  set_time_limit(120s)
+  woofer = driver_of("woofer", "200 88 0; 900 90 -20; 3200 84 -120", "200 6 5; 3200 14 40")
+  tweeter =
+    driver_of("tweeter", "200 70 150; 900 92 60; 3200 91 0", "200 6 10; 700 15 0; 3200 6 -5")
+  bench = bench_of(
+    "amplifier {F64(ohms) / 2.0} ohm; flatten 400 to 3200 Hz; protect tweeter by {cut} dB up to 500 Hz",
+    woofer,
+    tweeter,
+  )
+  stock = stock_of(
+    "L,{values[0] * 300} uH,0.3,2; A,{values[1] * 2} uF,,{counts[0]}; "
+      + "B,{values[2] * 3} uF,,{counts[1]}; C,{values[3] * 5} uF,,{counts[2]}"
+  )
+  layout = layout_of("{first_order}; capacitor C2 w ground")
+
+  var ripples = List<F64>()
+  for first in 1..4 {
+    for second in 1..4 {
+      for signs in 0..4 {
+        choice = Choice { picks: [0, first, second], reversed: [signs / 2 == 1, signs % 2 == 1] }
+        if design.judge(bench, stock, layout, choice) is :approved(one) {
+          ripples.push(one.flatness.ripple)
+        }
+      }
+    }
+  }
+
+  found = approved(best_design(bench, stock, layout))
+  expect (found is none) == ripples.is_empty()
+  if found is some(best) {
+    expect ripples.all(ripple => best.flatness.ripple <= ripple + 1e-9)
+  }
+}

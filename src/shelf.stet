@@ -1,0 +1,60 @@
+// The stock items that each of a layout's parts could be.
+import ./component { Kind }
+import ./design { Choice }
+import ./layout { Layout }
+import ./shopping { speakers }
+import ./stock { Item }
+
+// `needed` and `available` count the parts of one speaker.
+pub data Shortage { kind: Kind, needed: Int, available: Int }
+
+// `options` has each part's possible positions in the stock list, in order of value.
+pub type Shelf { stock: [Item], pub readonly options: List<List<Size>>, pub readonly drivers: Size }
+
+// Fails if no choice at all could be built twice.
+pub fn Shelf.new(stock: [Item], layout: Layout) -> Shelf {
+  for kind in Kind.all {
+    needed = layout.parts.count(part => part.kind == kind)
+    available = pairs_of(stock, kind).sum(item => min(stock[item].count / speakers, needed))
+    if available < needed { fail Shortage { kind, needed, available } }
+  }
+
+  Shelf {
+    stock,
+    options: layout.parts.map(part => pairs_of(stock, part.kind)),
+    drivers: layout.drivers.size,
+  }
+}
+
+fn pairs_of(stock: [Item], kind: Kind) -> List<Size> {
+  var items = List<Size>()
+  for index, item in stock {
+    if item.component.kind == kind and item.count >= speakers { items.push(index) }
+  }
+
+  items.sorted_by(item => stock[item].component.value)
+}
+
+// A choice is set by a row of dials: one for each part, and then one for the polarity of each
+// driver after the first. Reversing all of the drivers would make no difference to the sum. This
+// returns how many positions each dial has.
+pub fn Shelf.dial_sizes(self) -> List<Size> {
+  @options.map(items => items.size) + List.filled(@drivers - 1, 2)
+}
+
+// Returns none if these positions use more of an item than there is.
+pub fn Shelf.choice_at(self, dials: [Size]) -> Choice? {
+  var picks = List<Size>()
+  for part, items in @options {
+    if not @has_spare(picks, items[dials[part]]) { return none }
+    picks.push(items[dials[part]])
+  }
+
+  reversed =
+    List.filled_by(@drivers, driver => driver > 0 and dials[@options.size + driver - 1] == 1)
+  Choice { picks, reversed }
+}
+
+fn Shelf.has_spare(self, picks: [Size], item: Size) -> Bool {
+  picks.count(pick => pick == item) < @stock[item].count / speakers
+}

@@ -1,7 +1,8 @@
 // Finds the flattest safe design for one layout. The search only proposes, and `design.judge`
 // decides.
+import parallel
 import ./bench { Bench }
-import ./design { Choice, Verdict }
+import ./design { Choice, Design, Verdict }
 import ./layout { Layout }
 import ./scout { Scout }
 import ./shelf { Shelf, Shortage }
@@ -10,7 +11,24 @@ import ./stock { Item }
 // If a verdict isn't an approval, it's about the choice that came closest.
 pub type Outcome = short(Shortage) | tried_all(Verdict)
 
-pub fn best_design(bench: Bench, stock: [Item], layout: Layout) -> Outcome {
+pub fn Outcome.approved(self) -> Design? {
+  if self is :tried_all(:approved(found)) { found } else { none }
+}
+
+pub data Entry { name: Text, outcome: Outcome }
+
+// Returns each layout's outcome, flattest first. Those with no design come last, and ties stay in
+// the job's order.
+pub fn rank_layouts(bench: Bench, stock: [Item], layouts: [Layout]) -> List<Entry> {
+  entries = parallel.map(layouts, layout => Entry {
+    name: layout.name,
+    outcome: best_design(bench, stock, layout),
+  })
+
+  entries.sorted_by(entry => entry.outcome.approved()?.flatness.ripple else F64.infinity())
+}
+
+fn best_design(bench: Bench, stock: [Item], layout: Layout) -> Outcome {
   shelf = Shelf(stock, layout) catch shortage { return :short(shortage) }
   :tried_all(settle(Scout(bench, stock, layout), watcher => try_all(watcher, shelf)))
 }

@@ -1,11 +1,6 @@
-import ./design { Design }
 import ./samples { bench_of, driver_of, first_order, layout_of, second_order, stock_of }
 
 const settings = "amplifier 4 ohm; flatten 200 to 10000 Hz; protect tweeter by 12 dB up to 400 Hz"
-
-fn approved(outcome: Outcome) -> Design? {
-  if outcome is :tried_all(:approved(found)) { found } else { none }
-}
 
 fn ids(found: Design?, stock: [Item]) -> Text {
   picks = found?.choice.picks else return "none"
@@ -16,14 +11,14 @@ test "finds the textbook crossover, and reverses its tweeter" {
   stock = stock_of(
     "L1,0.8 mH,0.001,4; L2,1.28 mH,0.001,4; L3,3 mH,0.001,4; C1,2 uF,,4; C2,5 uF,,4; C3,15 uF,,4"
   )
-  found = approved(best_design(bench_of(settings), stock, layout_of(second_order)))
+  found = best_design(bench_of(settings), stock, layout_of(second_order)).approved()
   expect ids(found, stock) == "L2 C2 C2 L2"
   expect found?.choice.reversed == some([false, true].list())
 }
 
 test "an item isn't used twice if there are only three" {
   stock = stock_of("L,1.28 mH,0.001,4; C,5 uF,,3; other,5.6 uF,,2")
-  found = approved(best_design(bench_of(settings), stock, layout_of(second_order)))
+  found = best_design(bench_of(settings), stock, layout_of(second_order)).approved()
   expect ids(found, stock) is "L C other L" | "L other C L"
 }
 
@@ -36,11 +31,11 @@ test "says which kind of part is short" {
 test "the flattest choice gives way when it's unsafe at one narrow spot" {
   stock = stock_of("flat,0.64 mH,0.01,2; lossy,0.64 mH,2.5,2; C,10 uF,,2")
   layout = layout_of(first_order)
-  expect ids(approved(best_design(bench_of(settings), stock, layout)), stock) == "flat C"
+  expect ids(best_design(bench_of(settings), stock, layout).approved(), stock) == "flat C"
 
   woofer =
     driver_of("woofer", "20 90 0; 20000 90 0", "20 8 0; 50.01 8 0; 50.02 2 0; 50.03 8 0; 20000 8 0")
-  expect ids(approved(best_design(bench_of(settings, woofer: woofer), stock, layout)), stock)
+  expect ids(best_design(bench_of(settings, woofer: woofer), stock, layout).approved(), stock)
     == "lossy C"
 }
 
@@ -81,7 +76,7 @@ test "matches judging every choice" (values: [Step; 4], counts: [Count; 3], ohms
     }
   }
 
-  found = approved(best_design(bench, stock, layout))
+  found = best_design(bench, stock, layout).approved()
   expect (found is none) == ripples.is_empty()
   if found is some(best) {
     expect ripples.all(ripple => best.flatness.ripple <= ripple + 1e-9)

@@ -1,0 +1,49 @@
+// Reads a job's folder.
+import io
+import ./bench { Bench, Driver }
+import ./curve { Curve, Quantity }
+import ./job { Job }
+import ./mistake { Mistake }
+import ./stock { Item }
+
+pub data Inputs { job: Job, bench: Bench, stock: List<Item> }
+
+// The message names the file.
+pub data BadInput { message: Text }
+
+const job_file = "job.txt"
+const stock_file = "stock.csv"
+
+pub fn load(folder: Path) -> Inputs {
+  job_text = read_file(folder, job_file)
+  parsed = Job.parse(job_text) catch e { fail locate(job_file, e) }
+  stock_text = read_file(folder, stock_file)
+  items = stock.parse(stock_text) catch e { fail locate(stock_file, e) }
+  drivers = parsed.drivers.map(files => Driver {
+    name: files.name,
+    loudness: read_curve(folder, files.loudness, :loudness),
+    impedance: read_curve(folder, files.impedance, :impedance),
+  })
+
+  measured = Bench(parsed, drivers) catch e { fail locate(job_file, e) }
+  Inputs { job: parsed, bench: measured, stock: items }
+}
+
+fn read_curve(folder: Path, name: Str, quantity: Quantity) -> Curve {
+  text = read_file(folder, name)
+  Curve.parse(text, quantity) catch e { fail locate(name, e) }
+}
+
+// Measuring programs often put a degree sign in their comments, in an older encoding than UTF-8, so
+// such bytes are replaced and not refused. They can't pass for a digit or a unit.
+fn read_file(folder: Path, name: Str) -> Text {
+  path = folder.inside(name)
+    else fail BadInput { message: "{name} isn't a name inside the job's folder" }
+  bytes = io.read(path) catch e { fail BadInput { message: e.unquoted() } }
+  bytes.utf8_lossy()
+}
+
+fn locate(file: Str, mistake: Mistake) -> BadInput {
+  place = if mistake.line is some(line) { "{file}:{line}" } else { "{file}" }
+  BadInput { message: "{place}: {mistake.message}" }
+}

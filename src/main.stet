@@ -11,15 +11,23 @@ import ./search
 
 // Chooses stock parts for a pair of loudspeaker crossovers, to make the sound as flat as it can.
 data Options {
-  folder: cli.File,  // holds job.txt, stock.csv and the drivers' measurements
+  folder: cli.File,    // holds job.txt, stock.csv and the drivers' measurements
+  effort: Effort = 1,  // search N times as long
 }
+
+type Effort = Int where 1 <= it <= 1_000_000
 
 Options is cli.Cli { folder as "FOLDER" }
 
 fn main() -> u8 {
   options = cli.read<Options>("crossover") catch e { return cli.report(e) }
   inputs = folder.load(options.folder.path()) catch e { return complain(2, e.message) }
-  ranking = search.rank_layouts(inputs.bench, inputs.stock, inputs.job.layouts)
+  ranking = search.rank_layouts(
+    inputs.bench,
+    inputs.stock,
+    inputs.job.layouts,
+    search.Budget.for_effort(options.effort),
+  )
   io.write_stdout(report.text(inputs, ranking)) catch e {
     return complain(3, "the output is incomplete: {e.unquoted()}")
   }

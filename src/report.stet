@@ -58,7 +58,9 @@ fn summary(bench: Bench, outcome: Outcome) -> List<Text> {
       "rejected: each speaker needs {shortage.needed.with_noun(shortage.kind.name, "{shortage.kind.name}s")}, "
         + "and the stock has enough for {shortage.available} each",
     ]
-    :tried_all(verdict) => verdict_lines(bench, verdict, "every choice tried")
+    :judged(verdict, :exhaustive) => verdict_lines(bench, verdict, "every choice tried")
+    :judged(verdict, :heuristic) =>
+      verdict_lines(bench, verdict, "searched, not every choice tried")
   }
 }
 

@@ -80,7 +80,8 @@ pub fn Scout.thinks_safe(self, choice: Choice) -> Bool {
   @score_below(choice, worst) is some(score) and score.shortfall == 0.0
 }
 
-fn shortfall(limit: Limit, value: F64) -> F64 {
+// By how many dB a value misses its limit.
+pub fn shortfall(limit: Limit, value: F64) -> F64 {
   if value >= limit.least { return 0.0 }
   match limit.subject {
     :load => 20.0 * (limit.least / value).log10()

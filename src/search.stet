@@ -3,34 +3,79 @@
 import parallel
 import ./bench { Bench }
 import ./design { Choice, Design, Verdict }
+import ./evolve
 import ./layout { Layout }
 import ./scout { Scout }
 import ./shelf { Shelf, Shortage }
 import ./stock { Item }
 
+// A layout is tried in full if it has no more than `choices`. Otherwise it gets `runs` searches.
+pub data Budget { choices: Int, runs: Int } where runs >= 1
+
+// At an effort of 1, either way takes a second or two for a two-way layout.
+pub fn Budget.for_effort(effort: Int) -> Budget {
+  Budget { choices: 1_000_000 * effort, runs: 16 * effort }
+}
+
+pub type Method = exhaustive | heuristic
+
 // If a verdict isn't an approval, it's about the choice that came closest.
-pub type Outcome = short(Shortage) | tried_all(Verdict)
+pub type Outcome = short(Shortage) | judged(Verdict, Method)
 
 pub fn Outcome.approved(self) -> Design? {
-  if self is :tried_all(:approved(found)) { found } else { none }
+  if self is :judged(:approved(found), _) { found } else { none }
 }
 
 pub data Entry { name: Text, outcome: Outcome }
 
 // Returns each layout's outcome, flattest first. Those with no design come last, and ties stay in
 // the job's order.
-pub fn rank_layouts(bench: Bench, stock: [Item], layouts: [Layout]) -> List<Entry> {
+pub fn rank_layouts(bench: Bench, stock: [Item], layouts: [Layout], budget: Budget) -> List<Entry> {
   entries = parallel.map(layouts, layout => Entry {
     name: layout.name,
-    outcome: best_design(bench, stock, layout),
+    outcome: best_design(bench, stock, layout, budget),
   })
 
   entries.sorted_by(entry => entry.outcome.approved()?.flatness.ripple else F64.infinity())
 }
 
-fn best_design(bench: Bench, stock: [Item], layout: Layout) -> Outcome {
+fn best_design(
+  bench: Bench,
+  stock: [Item],
+  layout: Layout,
+  budget: Budget = Budget.for_effort(1),
+) -> Outcome {
   shelf = Shelf(stock, layout) catch shortage { return :short(shortage) }
-  :tried_all(settle(Scout(bench, stock, layout), watcher => try_all(watcher, shelf)))
+  fresh = Scout(bench, stock, layout)
+  if has_at_most(shelf, budget.choices) {
+    return :judged(settle(fresh, watcher => try_all(watcher, shelf)), :exhaustive)
+  }
+
+  verdicts = parallel.filled_by(
+    budget.runs,
+    seed => settle(fresh, watcher => evolve.propose(watcher, shelf, seed)),
+  )
+  best = verdicts.min_by(standing) else panic("there's at least one run")
+  :judged(best, :heuristic)
+}
+
+fn has_at_most(shelf: Shelf, choices: Int) -> Bool {
+  var count = 1
+  for size in shelf.dial_sizes() { count = count.checked_mul(size) else return false }
+  count <= choices
+}
+
+// Lower is better.
+fn standing(verdict: Verdict) -> (Int, F64) {
+  match verdict {
+    :approved(found) => (0, found.flatness.ripple)
+    :unsafe(faults) => (
+      1,
+      faults.map(fault => scout.shortfall(fault.limit, fault.lowest.value)).max()
+        else panic("an unsafe verdict has a fault"),
+    )
+    :incalculable | :out_of_stock => (2, 0.0)
+  }
 }
 
 // Has a proposal judged. If the scout was wrong to think it safe, the scout learns the frequency

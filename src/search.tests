@@ -41,7 +41,8 @@ test "the flattest choice gives way when it's unsafe at one narrow spot" {
 
 test "a stock of parts that can't be calculated gives no design" {
   stock = stock_of("L,1 mH,0.1,2; C,1{"0".repeat(300)} uF,,2")
-  expect best_design(bench_of(settings), stock, layout_of(first_order)) is :tried_all(:incalculable)
+  expect best_design(bench_of(settings), stock, layout_of(first_order))
+    is :judged(:incalculable, :exhaustive)
 }
 
 type Step = Int where 1 <= it <= 12
@@ -81,4 +82,47 @@ test "matches judging every choice" (values: [Step; 4], counts: [Count; 3], ohms
   if found is some(best) {
     expect ripples.all(ripple => best.flatness.ripple <= ripple + 1e-9)
   }
+}
+
+const heuristic_only = Budget { choices: 0, runs: 4 }
+
+// Has `count` each of seven coils and seven capacitors, including the textbook's.
+fn graded_stock(count: Int) -> List<Item> {
+  rows = List.filled_by(
+    7,
+    i => "L{i},{(i + 1) * 320} uH,0.1,{count}; C{i},{F64(i + 1) * 1.25} uF,,{count}",
+  )
+  stock_of(rows.join(";"))
+}
+
+test "the heuristic search finds what trying every choice does" {
+  set_time_limit(120s)
+
+  // The second woofer has a dip that the scout doesn't see until the judge has shown it.
+  impedance = each("20 8 0; 20000 8 0", "20 8 0; 900 8 0; 900.1 2 0; 900.2 8 0; 20000 8 0")
+  bench = bench_of(
+    "{settings}; protect tweeter by {each(1, 30)} dB up to 400 Hz",
+    driver_of("woofer", "20 90 0; 20000 90 0", impedance),
+  )
+  stock = graded_stock(each(3, 4))
+  layout = layout_of(second_order)
+
+  :judged(:approved(best), :exhaustive) =
+    best_design(bench, stock, layout) else panic("there's a safe design")
+  :judged(:approved(found), :heuristic) =
+    best_design(bench, stock, layout, heuristic_only) else panic("the search should find a design")
+  expect found.flatness.ripple.is_near(best.flatness.ripple, 1e-9)
+}
+
+test "the heuristic search copes with a stock that's only just enough" {
+  stock = stock_of("L,1 mH,0.1,2; M,2 mH,0.1,3; C,5 uF,,4; none,6 uF,,1")
+  found = best_design(bench_of(settings), stock, layout_of(second_order), heuristic_only).approved()
+  expect ids(found, stock) is "L C C M" | "M C C L"
+}
+
+test "the heuristic search reports its closest miss" {
+  bench = bench_of(settings.replace("4 ohm", "50 ohm"))
+  expect best_design(bench, graded_stock(4), layout_of(second_order), heuristic_only)
+      is :judged(:unsafe([fault]), :heuristic)
+    and fault.lowest.value.is_near(8.1, 0.1)
 }

@@ -55,6 +55,24 @@ pub fn Shelf.choice_at(self, dials: [Size]) -> Choice? {
   Choice { picks, reversed }
 }
 
+// Wherever an earlier part has used up an item, turns the dial to the nearest item that's left.
+pub fn Shelf.nearest_in_stock(self, take dials: List<Size>) -> List<Size> {
+  var turned = dials, picks = List<Size>()
+  for part, items in @options {
+    if not @has_spare(picks, items[turned[part]]) {
+      spare = List
+        .filled_by(items.size, position => position)
+        .filter(position => @has_spare(picks, items[position]))
+      turned[part] = spare.min_by(position => (position - turned[part]).abs())
+        else panic("a Shelf has enough of each kind")
+    }
+
+    picks.push(items[turned[part]])
+  }
+
+  turned
+}
+
 fn Shelf.has_spare(self, picks: [Size], item: Size) -> Bool {
   picks.count(pick => pick == item) < @stock[item].count / speakers
 }

@@ -20,3 +20,15 @@ layout second-order
   capacitor  C2       pad  t
   coil       L2       t    ground
   connect    tweeter  t    ground
+
+layout third-order
+  coil       L1       amp     w
+  capacitor  C1       w       damp
+  resistor   R1       damp    ground
+  connect    woofer   w       ground
+  resistor   R2       amp     pad
+  capacitor  C2       pad     middle
+  coil       L2       middle  ground
+  capacitor  C3       middle  t
+  resistor   R3       t       ground
+  connect    tweeter  t       ground

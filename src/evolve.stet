@@ -1,0 +1,111 @@
+// Searches a layout that has too many choices to try them all.
+//
+// Part values pull against each other, so the good designs lie along narrow valleys. Differential
+// evolution suits those, since it steps by the differences between designs that are already good.
+import random { Rng }
+import ./design { Choice }
+import ./scout { Score, Scout }
+import ./shelf { Shelf }
+
+// Each gene is between 0 and 1, and says how far round its dial is.
+data Member { genes: List<F64>, score: Score }
+
+const members_per_dial = 6
+const generations_per_dial = 20
+const share_of_genes_changed = 0.9
+
+// Returns the best choice of one run. The same seed always gives the same answer.
+pub fn propose(watcher: Scout, shelf: Shelf, seed: Int) -> Choice? {
+  shelf.choice_at(polish(watcher, shelf, explore(watcher, shelf, seed)))
+}
+
+fn explore(watcher: Scout, shelf: Shelf, seed: Int) -> List<Size> {
+  var rng = random.new(seed)
+  dial_count = shelf.dial_sizes().size
+  var members = List<Member>()
+  for _ in 0..members_per_dial * dial_count {
+    genes = List.filled_by(dial_count, _ => rng.float())
+    score = score_dials(watcher, shelf, dials_of(shelf, genes), scout.worst) else scout.worst
+    members.push(Member { genes, score })
+  }
+
+  for _ in 0..generations_per_dial * dial_count {
+    for index in 0..members.size {
+      genes = breed(members, members[index].genes, edit rng)
+      if score_dials(watcher, shelf, dials_of(shelf, genes), members[index].score) is some(score) {
+        members[index] = Member { genes, score }
+      }
+    }
+  }
+
+  best = members.min_by(member => member.score) else panic("there's at least one dial")
+  dials_of(shelf, best.genes)
+}
+
+// Moves one random member by the difference between two more, and keeps a few of the parent's
+// genes.
+fn breed(members: [Member], parent: [F64], edit rng: Rng) -> List<F64> {
+  (base, from, to) = (rng.below(members.size), rng.below(members.size), rng.below(members.size))
+  stride = 0.3 + 0.6 * rng.float()
+  List.filled_by(parent.size, dial => {
+    if not rng.chance(share_of_genes_changed) { return parent[dial] }
+    gene =
+      members[base].genes[dial] + stride * (members[to].genes[dial] - members[from].genes[dial])
+    if 0.0 <= gene < 1.0 { gene } else { rng.float() }
+  })
+}
+
+fn dials_of(shelf: Shelf, genes: [F64]) -> List<Size> {
+  sizes = shelf.dial_sizes()
+  shelf.nearest_in_stock(
+    List.filled_by(
+      sizes.size,
+      dial => (genes[dial] * F64(sizes[dial])).to_int_clamped(0, sizes[dial] - 1),
+    )
+  )
+}
+
+fn score_dials(watcher: Scout, shelf: Shelf, dials: [Size], bar: Score) -> Score? {
+  watcher.score_below(try shelf.choice_at(dials), bar)
+}
+
+// Takes the best small change, again and again, until none helps.
+fn polish(watcher: Scout, shelf: Shelf, take dials: List<Size>) -> List<Size> {
+  var best = dials
+  var bar = score_dials(watcher, shelf, best, scout.worst) else scout.worst
+  loop {
+    before = bar
+    for neighbor in neighbors(best, shelf.dial_sizes()) {
+      if score_dials(watcher, shelf, neighbor, bar) is some(score) {
+        (best, bar) = (neighbor, score)
+      }
+    }
+
+    if bar == before { return best }
+  }
+}
+
+// Turns one dial to any position, or two dials by up to two positions each.
+fn neighbors(dials: [Size], sizes: [Size]) -> List<List<Size>> {
+  var all = List<List<Size>>()
+  for first, size in sizes {
+    for position in 0..size {
+      turned = with_dial(dials, first, position)
+      all.push(turned)
+      if (position - dials[first]).abs() > 2 { continue }
+      for second in 0..first {
+        for nearby in max(dials[second] - 2, 0)..min(dials[second] + 3, sizes[second]) {
+          all.push(with_dial(turned, second, nearby))
+        }
+      }
+    }
+  }
+
+  all
+}
+
+fn with_dial(dials: [Size], dial: Size, position: Size) -> List<Size> {
+  var turned = copy dials
+  turned[dial] = position
+  turned
+}

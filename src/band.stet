@@ -64,6 +64,22 @@ pub fn Band.divide(self, steps: Int) -> List<F64> {
   List.filled_by(steps + 1, step => @at(F64(step) / F64(steps)))
 }
 
+// Returns the frequencies in the band, from 1 Hz up, that are in the pattern or a power of ten
+// away. The pattern covers the decade from 10 Hz.
+pub fn Band.round_frequencies(self, pattern: [F64]) -> List<F64> {
+  claim every hz in result { @has(hz) }
+
+  var all = List<F64>(), scale = 0.1
+  while scale <= @high {
+    all.append(pattern.map(number => (number * scale).round_to(2)))
+    scale *= 10.0
+  }
+
+  all.filter(hz => @has(hz))
+}
+
+expect Band { low: 5.0, high: 315.0 }.round_frequencies([10.0, 31.5]) == [10.0, 31.5, 100.0, 315.0]
+
 test "a sweep is even in pitch, and includes both ends exactly" {
   sweep = Band { low: 100.0, high: 400.0 }.sweep(1.9)
   expect sweep.map(hz => hz.to_fixed(1)).join(" ") == "100.0 141.4 200.0 282.8 400.0"

@@ -2,6 +2,7 @@
 import printf
 import unicode { Align }
 import ./bench { Bench }
+import ./curves
 import ./design { Design, Verdict }
 import ./folder { Inputs }
 import ./safety { Finding }
@@ -15,6 +16,7 @@ pub fn text(inputs: Inputs, ranking: [Entry]) -> Text {
     sections.push(shopping_list(inputs.stock, best))
     sections.push(wiring(inputs, best))
     sections.push(results(inputs.bench, best))
+    sections.append(response_curves(inputs, best))
   }
 
   sections.join("\n")
@@ -145,9 +147,23 @@ fn results(bench: Bench, found: Design) -> Text {
   section("Result", lines.map(line => [line].list()))
 }
 
+fn response_curves(inputs: Inputs, found: Design) -> List<Text> {
+  bench = inputs.bench
+  circuit = design.circuit_of(inputs.stock, found.layout, found.choice)
+  rows = curves.rows(bench, circuit, found)
+  [
+    heading("Loudness in dB: {curves.loudness_key(bench)}")
+      + curves.loudness_chart(bench, circuit, found),
+    heading("Impedance in ohms") + curves.impedance_chart(bench, circuit),
+    section("Response", rows, List.filled(rows[0].size, Align.right)),
+  ]
+}
+
+fn heading(title: Str) -> Text { "{printf.replace_control_chars(title)}\n" }
+
 // The technician's own names are in titles and cells, so control characters are replaced in both.
 fn section(title: Str, rows: [List<Text>], alignments: [Align] = []) -> Text {
-  var out = "{printf.replace_control_chars(title)}\n"
+  var out = heading(title)
   for line in unicode.format_table(rows, alignments).lines() { out.add("  {line}\n") }
   out
 }

@@ -1,0 +1,146 @@
+#!/usr/bin/env python3
+"""Builds the speaker from the printed report alone, and checks it against the job's files.
+
+It shares no code or method with the program: the circuit is solved with a nodal matrix.
+"""
+import bisect
+import cmath
+import csv
+import math
+import os
+import re
+import subprocess
+from collections import Counter
+from pathlib import Path
+
+EXAMPLE = Path(__file__).resolve().parent.parent / "examples" / "monitors"
+
+
+class Curve:
+    def __init__(self, path, magnitude):
+        rows = [line.split() for line in path.read_text().splitlines() if line[0] != "*"]
+        self.hz = [float(row[0]) for row in rows]
+        self.values = [cmath.rect(magnitude(float(v)), math.radians(float(p))) for _, v, p in rows]
+
+    def at(self, hz):
+        assert self.hz[0] <= hz <= self.hz[-1], f"{hz} Hz wasn't measured"
+        i = max(bisect.bisect_left(self.hz, hz), 1)
+        share = math.log(hz / self.hz[i - 1]) / math.log(self.hz[i] / self.hz[i - 1])
+        return self.values[i - 1] * (self.values[i] / self.values[i - 1]) ** share
+
+
+def part_impedance(item, hz):
+    number, unit = item["value"].split()
+    value, s = float(number), 2j * math.pi * hz
+    ideal = {"ohm": value, "mH": s * value / 1e3, "uF": 1e6 / (s * value)}[unit]
+    return ideal + float(item["resistance"] or 0)
+
+
+def solve(branches):
+    """Feeds one amp into the input. Returns each node's volts, so amp's is the impedance."""
+    nodes = sorted({node for a, b, _ in branches for node in (a, b)} - {"ground"})
+    rows = [[0j] * len(nodes) + [node == "amp"] for node in nodes]
+    for a, b, impedance in branches:
+        for here, there in ((a, b), (b, a)):
+            if here != "ground":
+                rows[nodes.index(here)][nodes.index(here)] += 1 / impedance
+                if there != "ground":
+                    rows[nodes.index(here)][nodes.index(there)] -= 1 / impedance
+    for i in range(len(nodes)):
+        rows[i:] = sorted(rows[i:], key=lambda row: -abs(row[i]))
+        rows[i] = [x / rows[i][i] for x in rows[i]]
+        for j, row in enumerate(rows):
+            if j != i and row[i]:
+                rows[j] = [x - row[i] * y for x, y in zip(row, rows[i])]
+    return {"ground": 0, **{node: row[-1] for node, row in zip(nodes, rows)}}
+
+
+def decibels(value):
+    return 20 * math.log10(abs(value))
+
+
+def check(folder):
+    report = subprocess.check_output([os.environ["PROGRAM"], folder], text=True)
+    job = (folder / "job.txt").read_text()
+    stock = {item["id"]: item for item in csv.DictReader((folder / "stock.csv").open())}
+    parts = re.findall(r"\((\S+)\) +(\S+) to (\S+)\n", report)
+    drivers = re.findall(r"(\S+) +\S+ polarity +\+ to (\S+), - to (\S+)", report)
+    loudness = {n: Curve(folder / f"{n}.frd", lambda db: 10 ** (db / 20)) for n, _, _ in drivers}
+    impedance = {n: Curve(folder / f"{n}.zma", float) for n, _, _ in drivers}
+
+    def measure(hz):
+        volts = solve([(a, b, part_impedance(stock[item], hz)) for item, a, b in parts]
+                      + [(a, b, impedance[name].at(hz)) for name, a, b in drivers])
+        return abs(volts["amp"]), {n: (volts[a] - volts[b]) / volts["amp"] for n, a, b in drivers}
+
+    def level(hz):
+        return decibels(sum(loudness[name].at(hz) * v for name, v in measure(hz)[1].items()))
+
+    shopping = report.split("Shopping list")[1].split("\n\n")[0]
+    bought = {item: int(count) for count, item in re.findall(r"\n +(\d+)  (\S+)", shopping)}
+    assert parts and bought == Counter(item for item, _, _ in parts * 2)
+    assert all(count <= int(stock[item]["count"]) for item, count in bought.items())
+
+    frequencies = {20 * 1000 ** (i / 2000) for i in range(2001)}
+    frequencies.update(hz for curve in impedance.values() for hz in curve.hz)
+    readings = {hz: measure(hz) for hz in frequencies}
+    lowest = min(ohms for ohms, _ in readings.values())
+    assert lowest >= float(re.search(r"amplifier (\S+) ohm", job)[1])
+    assert abs(lowest - float(re.search(r"falls to (\S+) ohm", report.split("Result")[1])[1])) < 0.011
+    for name, cut, top in re.findall(r"protect (\S+) by (\S+) dB up to (\S+) Hz", job):
+        bass = [drive for hz, (_, drive) in readings.items() if hz <= float(top)]
+        assert all(decibels(d[name]) <= -float(cut) for d in bass + [measure(float(top))[1]])
+
+    low, high = map(float, re.search(r"flatness +(\S+) to (\S+) Hz", report).groups())
+    levels = [level(low * (high / low) ** (i / 999)) for i in range(999)]
+    mean = sum(levels) / len(levels)
+    ripple = math.sqrt(sum((x - mean) ** 2 for x in levels) / len(levels))
+    assert abs(ripple - float(re.search(r"a ripple of (\S+) dB", report)[1])) < 0.02
+    assert ripple < 0.5, "the search should flatten these drivers well"
+
+    rows = [list(map(float, row.split())) for row in report.split("Response\n")[1].splitlines()[1:]]
+    assert len(rows) == 31
+    for hz, ohms, *printed in rows:
+        load, drive = measure(hz)
+        assert abs(load - ohms) < 0.0051
+        if printed:
+            expected = [level(hz)] + [decibels(loudness[n].at(hz) * drive[n]) for n, _, _ in drivers]
+            assert len(printed) == len(expected)
+            assert all(abs(a - b) < 0.051 for a, b in zip(printed, expected))
+    return report
+
+
+THREE_WAY = """
+amplifier 6 ohm; flatten 80 to 18000 Hz
+driver woofer woofer.frd woofer.zma; driver mid mid.frd mid.zma
+driver tweeter tweeter.frd tweeter.zma
+protect tweeter by 25 dB up to 850 Hz; protect mid by 12 dB up to 160 Hz
+layout three-way
+coil L1 amp w; capacitor C1 w d; resistor R1 d ground; connect woofer w ground
+resistor R2 amp a; capacitor C2 a b; coil L2 b ground; coil L3 b m; capacitor C3 m ground
+connect mid m ground
+resistor R3 amp e; capacitor C4 e f; coil L4 f ground; capacitor C5 f t; resistor R4 t ground
+connect tweeter t ground
+"""
+
+
+def write_large_job(folder):
+    """A three-way speaker with 13 parts, and 20,001 lines in each measurement."""
+    folder.mkdir()
+    (folder / "job.txt").write_text(THREE_WAY.replace(";", "\n"))
+    (folder / "stock.csv").write_text((EXAMPLE / "stock.csv").read_text())
+    frequencies = [20 * 1000 ** (i / 20000) for i in range(20001)]
+    for name, db, low, high in (("woofer", 87, 50, 3e3), ("mid", 90, 160, 7e3), ("tweeter", 92, 850, 24e3)):
+        with (folder / f"{name}.frd").open("w") as frd, (folder / f"{name}.zma").open("w") as zma:
+            for hz in frequencies:
+                s, t = 1j * hz / low, 1j * hz / high
+                flight = cmath.exp(-2j * math.pi * hz / 343)  # The phase wraps dozens of times.
+                sound = 10 ** (db / 20) * s * s / (s * s + 1.3 * s + 1) / (t * t + 1.2 * t + 1) * flight
+                load = 5.8 + 4 * t + 6 * s / (s * s + 0.4 * s + 1)
+                print(hz, decibels(sound), math.degrees(cmath.phase(sound)), file=frd)
+                print(hz, abs(load), math.degrees(cmath.phase(load)), file=zma)
+
+
+check(EXAMPLE)
+write_large_job(Path("large"))
+assert "REVERSED" in check(Path("large")), "a reversed driver should be among those checked"

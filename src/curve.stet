@@ -38,11 +38,15 @@ pub fn Curve.parse(text: Str, quantity: Quantity) -> Curve {
 }
 
 fn parse_point(row: Str, quantity: Quantity, line: Int) -> Point {
-  cells = row.replace(",", " ")
-  numbers = cells.words().map(word => word.to_float())
+  // A row has commas or spaces between its numbers, but not some of each, so that a decimal comma
+  // can't be mistaken for a separator.
+  cells = if row.has(',') { row.split(',').list() } else { row.words().list() }
+  numbers = cells.map(cell => cell.trim().to_float())
   [some(hz), some(value), some(degrees)] = numbers
     else fail Mistake { line, message: "expected three numbers: {quantity.columns}" }
-  if hz <= 0.0 {
+
+  // A subnormal float is as good as 0, and has too few digits for a sweep to narrow in on it.
+  if hz < F64.smallest_normal() {
     fail Mistake { line, message: "a frequency must be above 0" }
   }
 

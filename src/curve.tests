@@ -33,7 +33,8 @@ test "refuses what can't be a measurement" {
   expect refusal("100 80", :loudness) == "1: expected three numbers: Hz, dB and degrees"
   expect refusal("1 8 0\nnan 8 0", :impedance) == "2: expected three numbers: Hz, ohms and degrees"
   expect refusal("100,5 80,1 0,0", :loudness) == "1: expected three numbers: Hz, dB and degrees"
-  expect refusal("0 80 0", :loudness) == "1: a frequency must be above 0"
+  expect refusal("100 80,5", :loudness) == "1: expected three numbers: Hz, dB and degrees"
+  expect refusal(each("0 80 0", "5e-324 80 0"), :loudness) == "1: a frequency must be above 0"
   expect refusal("20 80 0\n{each(20, 19)} 80 0", :loudness)
     == "2: the frequencies must rise from line to line"
   expect refusal("20 0 0", :impedance) == "1: an impedance must be above 0"

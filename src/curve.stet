@@ -14,6 +14,7 @@ data Point { hz: F64, decibels: F64, degrees: F64 }
 
 // The points rise in frequency, from one end of the band to the other.
 pub type Curve { pub readonly band: Band, points: List<Point> } where points.size >= 2
+  claim @band.low == @points[0].hz and @band.high == @points[@points.size - 1].hz
 
 pub fn Curve.parse(text: Str, quantity: Quantity) -> Curve {
   var points = List<Point>()

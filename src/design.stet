@@ -30,6 +30,7 @@ pub fn judge(bench: Bench, stock: [Item], layout: Layout, choice: Choice) -> Ver
 
   claim if result is :approved(design) {
     design.choice == choice
+      and fits(stock, layout, choice)
       and identical(design.layout, layout)
       and shopping.is_list_for(design.purchases, stock, choice.picks)
   }

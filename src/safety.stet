@@ -49,6 +49,11 @@ pub fn inspect(bench: Bench, circuit: Circuit, limit: Limit) -> Finding {
 pub fn checkpoints(bench: Bench, band: Band) -> List<F64> {
   claim result.size >= 1
   claim every hz in result { band.has(hz) }
+  claim every driver in bench.drivers {
+    every hz in driver.impedance.frequencies() {
+      if band.has(hz) { result.has(hz) }
+    }
+  }
 
   measured = bench.drivers.flat_map(driver => driver.impedance.frequencies())
   var all = band.sweep(sweep_per_octave) + measured.filter(hz => band.has(hz))

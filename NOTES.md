@@ -19,3 +19,19 @@
 4. Nothing is judged at a frequency that I didn't measure.
 5. If I buy the printed parts and wire them as printed, I get the printed curves.
 6. I get the flattest safe design that was found, and I'm told whether every one was tried.
+
+## Other rules that a user would notice
+- Flatness is judged at 24 points an octave, evenly spaced in pitch. Measurements aren't smoothed.
+- If part of the band to flatten wasn't measured, that part is dropped and the report says so. If
+  none of it was, the job is refused.
+- Between two measurements, decibels and phase are interpolated by pitch, and the phase turns the
+  shorter way round.
+- A measurement's numbers are separated by spaces or by commas, and its frequencies must rise. Lines
+  that start with `*`, `#`, `;` or `"` are comments, and titles above the first row are skipped.
+- An impedance whose phase is more than 90 degrees from 0 is refused, since no driver has one.
+- A value that equals its limit passes. The report rounds the lowest impedance and bass cut down.
+- The first driver always keeps its normal polarity.
+- Layouts are alternatives, so each may use the whole stock. Ties keep the job's order.
+- A layout has to connect every driver once, and a node that no current can flow through is refused
+  as a likely typo.
+- Names in job.txt, including those of files, are single words.

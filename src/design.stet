@@ -45,10 +45,8 @@ pub fn judge(bench: Bench, stock: [Item], layout: Layout, choice: Choice) -> Ver
 
   // It's only called unsafe for breaking a limit at a frequency that was measured.
   claim if result is :unsafe(faults) {
-    faults.size > 0 and every fault in faults {
-      not fault.is_met()
-        and every driver in bench.drivers { driver.impedance.band.has(fault.lowest.hz) }
-    }
+    faults.size > 0
+      and every fault in faults { not fault.is_met() and bench.electrical.has(fault.lowest.hz) }
   }
 
   purchases = shopping.purchases(stock, choice.picks) else return :out_of_stock

@@ -45,7 +45,7 @@ pub fn Scout.new(bench: Bench, stock: [Item], layout: Layout) -> Scout {
 
 // Checks the limits at this frequency too, from now on. Returns false if it already did.
 pub fn Scout.watch(edit self, hz: F64) -> Bool {
-  require @bench.electrical.has(hz)
+  proved require @bench.electrical.has(hz)
 
   if @probes.any(probe => probe.hz == hz) { return false }
   @probes.insert(0, Probe { hz, loads: @bench.loads(hz) })

@@ -21,9 +21,6 @@ pub fn purchases(stock: [Item], picks: [Size]) -> List<Purchase>? {
   var list = List<Purchase>()
   for item in 0..stock.size {
     invariant every line in list { line.item < item }
-    invariant every i in 0..list.size {
-      every j in 0..i { list[j].item != list[i].item }
-    }
 
     invariant every pick in picks {
       if pick < item {

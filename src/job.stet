@@ -18,6 +18,50 @@ pub data Job {
   layouts: List<Layout>,
 }
 
+// Whether the job has each setting in this text, with the figures and names that are written there.
+pub spec fn Job.obeys(self, text: Str) -> Bool {
+  every line in statement.split(text) {
+    is_kept(line.words, @least_ohms, @flatten, @level, @drivers, @protections)
+  }
+}
+
+spec fn is_kept(
+  words: [Text],
+  least_ohms: F64?,
+  flatten: Band?,
+  level: F64?,
+  drivers: [DriverFiles],
+  protections: [Protection],
+) -> Bool {
+  match words {
+    ["amplifier", ohms, _] => least_ohms is some(least) and spells(ohms, least)
+    ["flatten", low, _, high, _] =>
+      flatten is some(band) and spells(low, band.low) and spells(high, band.high)
+    ["level", word, _] => level is some(target) and spells(word, target)
+    ["driver", name, loudness, impedance] => any driver in drivers {
+      driver.name == name and driver.loudness == loudness and driver.impedance == impedance
+    }
+    ["protect", name, _, cut, _, _, _, hz, _] => any protection in protections {
+      protection.driver < drivers.size
+        and drivers[protection.driver].name == name
+        and spells(cut, protection.cut)
+        and spells(hz, protection.up_to)
+    }
+    [first, ..] => not is_setting(first)
+    [] => false
+  }
+}
+
+spec fn is_setting(word: Text) -> Bool {
+  word is "amplifier" | "flatten" | "level" | "driver" | "protect"
+}
+
+spec fn spells(word: Text, number: F64) -> Bool { identical(word.to_float(), some(number)) }
+
+spec fn Settings.keeps(self, line: Statement) -> Bool {
+  is_kept(line.words, @least_ohms, @flatten, @level, @drivers, @protections)
+}
+
 // What the lines above the first layout have said so far.
 data Settings {
   least_ohms: F64? = none,
@@ -36,10 +80,17 @@ table Setting | form: Str {
 }
 
 pub fn Job.parse(text: Str) -> Job {
+  // No setting is dropped or overridden, wherever it is in the file.
+  claim if succeeds { result.obeys(text) }
+
   statements = statement.split(text)
   first_layout = next_layout(statements, 0)
   var settings = Settings {}
-  for line in statements[..first_layout] { settings.add(line) }
+  for index, line in statements[..first_layout] {
+    invariant every earlier in statements[..index] { settings.keeps(earlier) }
+
+    settings.add(line)
+  }
 
   // A safety limit has no default, since a guess could cost an amplifier or a tweeter.
   least_ohms = settings.least_ohms else fail missing(:amplifier)
@@ -62,6 +113,11 @@ fn missing(setting: Setting) -> Mistake {
 }
 
 fn Settings.add(edit self, line: Statement) {
+  claim if succeeds { @keeps(line) }
+  claim every other: Statement {
+    if succeeds and (old self).keeps(other) { @keeps(other) }
+  }
+
   match line.words {
     ["amplifier", ohms, "ohm" | "ohms"] => set_once(edit @least_ohms, positive(ohms, line), line)
     ["flatten", low, "to", high, "Hz"] => {
@@ -104,12 +160,20 @@ fn positive(word: Str, line: Statement) -> F64 {
 }
 
 fn parse_layouts(statements: [Statement], driver_names: [Text]) -> List<Layout> {
+  proved require statements.is_empty() or statements[0].words[0] == "layout"
+  claim if succeeds {
+    every line in statements { not is_setting(line.words[0]) }
+  }
+
   if statements.is_empty() {
     fail Mistake { message: "at least one `layout NAME` is needed" }
   }
 
   var layouts = List<Layout>(), start = 0
   while start < statements.size {
+    invariant start == statements.size or statements[start].words[0] == "layout"
+    invariant every line in statements[..start] { not is_setting(line.words[0]) }
+
     end = next_layout(statements, start + 1)
     parsed = Layout.parse(statements[start], statements[start + 1..end], driver_names)
     if layouts.any(earlier => earlier.name == parsed.name) {

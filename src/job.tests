@@ -30,6 +30,27 @@ test "reads a job" {
   expect Job.parse("level 86.5 dB\n{sample}").level == 86.5
 }
 
+test "every protect line is kept, even two for one driver" {
+  more = "protect low by 6 dB up to 40 Hz\nprotect high by 30 dB up to 200 Hz\nlayout bare"
+  expect Job.parse(sample.replace("layout bare", more)).protections == [
+    Protection { driver: 1, cut: 20.0, up_to: 500.0 },
+    Protection { driver: 0, cut: 6.0, up_to: 40.0 },
+    Protection { driver: 1, cut: 30.0, up_to: 200.0 },
+  ]
+}
+
+test "a setting below a layout is refused, and not skipped" {
+  setting = each("protect low by 6 dB up to 40 Hz", "amplifier 8 ohm", "driver mid c.frd c.zma")
+  expect refusal("layout simple", "{setting}\nlayout simple")
+    == "9: expected coil, capacitor, resistor or connect, and then a name and two nodes"
+}
+
+test "a figure that's too large for a float is refused" {
+  expect refusal("by 20", "by 1e999") == "5: 1e999 isn't a number above 0"
+  word = each("1e999", "inf", "nan")
+  expect refusal("flatten", "level {word} dB\nflatten") == "2: {word} isn't a number"
+}
+
 test "no limit may be left out" {
   expect refusal("amplifier", "#") == "0: `amplifier N ohm` is needed, above the layouts"
   expect refusal("protect", "#")

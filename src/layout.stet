@@ -23,6 +23,13 @@ pub type Layout {
 
 // `heading` is the line that says `layout NAME`, and `body` is the lines below it.
 pub fn Layout.parse(heading: Statement, body: [Statement], driver_names: [Text]) -> Layout {
+  // Any other line, such as a misplaced `protect`, is refused and not skipped.
+  claim if succeeds {
+    every line in body {
+      line.words[0] is "connect" | "coil" | "capacitor" | "resistor"
+    }
+  }
+
   [_, name] =
     heading.words else fail heading.mistake("expected `layout NAME`, with a one-word name")
   var layout = Layout { name }, connected = Map<Text, Ends>()

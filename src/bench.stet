@@ -32,26 +32,8 @@ pub type Bench {
 pub fn Bench.new(job: Job, take drivers: List<Driver>) -> Bench {
   require drivers.size > 0
 
-  // The amplifier's limit applies wherever every impedance was measured.
   claim if succeeds {
-    result.limits.size == 1 + job.protections.size and identical(result.limits[0], Limit {
-      subject: :load,
-      least: job.least_ohms,
-      band: result.electrical,
-    })
-  }
-
-  claim if succeeds {
-    every hz: F64 {
-      result.electrical.has(hz) == every driver in result.drivers { driver.impedance.band.has(hz) }
-    }
-  }
-
-  // Each protection applies at all of those frequencies, up to its own.
-  claim if succeeds {
-    every index, protection in job.protections {
-      enforces(result.limits[index + 1], protection, result.electrical)
-    }
+    identical(result.drivers, old drivers) and result.is_for(job)
   }
 
   electrical = common_band(drivers[0].impedance.band, drivers.map(driver => driver.impedance.band))
@@ -72,6 +54,28 @@ pub fn Bench.new(job: Job, take drivers: List<Driver>) -> Bench {
   }
 
   Bench { drivers, electrical, acoustic, flatten, level: job.level, limits }
+}
+
+// Whether the bench asks all that the job does, wherever that was measured.
+pub spec fn Bench.is_for(self, job: Job) -> Bool {
+  // The amplifier's limit applies wherever every impedance was measured.
+  @limits.size == 1 + job.protections.size
+    and identical(@limits[0], Limit { subject: :load, least: job.least_ohms, band: @electrical })
+    and (every hz: F64 {
+      @electrical.has(hz) == every driver in @drivers { driver.impedance.band.has(hz) }
+    })
+    // Each protection applies at all of those frequencies, up to its own.
+    and (every index, protection in job.protections {
+      enforces(@limits[index + 1], protection, @electrical)
+    })
+    // The job's band is flattened to the job's level, wherever every loudness was measured too.
+    and identical(@level, job.level)
+    and every hz: F64 {
+      @flatten.has(hz)
+        == (job.flatten.has(hz)
+          and @electrical.has(hz)
+          and every driver in @drivers { driver.loudness.band.has(hz) })
+    }
 }
 
 spec fn enforces(limit: Limit, protection: Protection, measured: Band) -> Bool {

@@ -15,6 +15,36 @@ const job_file = "job.txt"
 const stock_file = "stock.csv"
 
 pub fn load(folder: Path) -> Inputs {
+  // The job, the stock and each driver's curves come from the files that should hold them.
+  claim if succeeds {
+    any read_file(_, name) returned text { name == job_file and result.job.obeys(text) }
+  }
+
+  claim if succeeds {
+    any read_file(_, name) returned text {
+      name == stock_file and stock.parse(text) returns items and identical(result.stock, items)
+    }
+  }
+
+  claim if succeeds {
+    result.bench.drivers.size == result.job.drivers.size
+      and every index, files in result.job.drivers {
+        result.bench.drivers[index].name == files.name
+          and (any read_curve(_, name, quantity) returned curve {
+            name == files.loudness
+              and quantity is :loudness
+              and identical(result.bench.drivers[index].loudness, curve)
+          })
+          and any read_curve(_, name, quantity) returned curve {
+            name == files.impedance
+              and quantity is :impedance
+              and identical(result.bench.drivers[index].impedance, curve)
+          }
+      }
+  }
+
+  claim if succeeds { result.bench.is_for(result.job) }
+
   job_text = read_file(folder, job_file)
   parsed = Job.parse(job_text) catch e { fail locate(job_file, e) }
   stock_text = read_file(folder, stock_file)
@@ -30,6 +60,12 @@ pub fn load(folder: Path) -> Inputs {
 }
 
 fn read_curve(folder: Path, name: Str, quantity: Quantity) -> Curve {
+  claim if succeeds {
+    any read_file(_, file) returned text {
+      file == name and Curve.parse(text, quantity) returns curve and identical(result, curve)
+    }
+  }
+
   text = read_file(folder, name)
   Curve.parse(text, quantity) catch e { fail locate(name, e) }
 }

@@ -66,6 +66,19 @@ test "there's no shopping list when every layout is rejected" with scenarios {
   })
 }
 
+test "each protect line can reject a design, in whatever order they come" with scenarios {
+  (lenient, strict) =
+    ("protect tweeter by 20 dB up to 400 Hz", "protect woofer by 9 dB up to 40 Hz")
+  lines = each("{lenient}\n{strict}", "{strict}\n{lenient}")
+  with_job(() => {
+    write_file("job/job.txt", job_text.replace(lenient, lines))
+    result = run_command("job")
+    expect result.exit_code == 1
+    expect result.stdout.contains("bass at woofer is cut by 0.21 dB at 20 Hz (limit 9 dB)")
+    expect result.stdout.contains("bass at tweeter is cut by 0.00 dB at 20 Hz (limit 20 dB)")
+  })
+}
+
 test "a mistake names its file and line" with scenarios {
   with_job(() => {
     write_file("job/flat.zma", "20 8 0\n10 8 0")

@@ -11,6 +11,9 @@ data Row { id: Text, value: Text, resistance: F64?, count: Int }
 Row is csv.Csv
 
 pub fn parse(text: Str) -> List<Item> {
+  // So an item's count is all that there is of that id.
+  claim if succeeds { has_unique_ids(result) }
+
   read_rows(text) catch e {
     match e {
       Mistake(mistake) => fail mistake
@@ -20,10 +23,20 @@ pub fn parse(text: Str) -> List<Item> {
   }
 }
 
+pub spec fn has_unique_ids(items: [Item]) -> Bool {
+  every i in 0..items.size {
+    every j in 0..i { items[j].id != items[i].id }
+  }
+}
+
 fn read_rows(text: Str) -> List<Item> {
+  claim if succeeds { has_unique_ids(result) }
+
   var reader = csv.named_reader(text, ','), items = List<Item>(), ids = Set<Text>()
   reader.rename_columns(name => name.trim().lower_ascii())
   while reader.next() {
+    invariant has_unique_ids(items) and every item in items { ids.has(item.id) }
+
     row = reader.decode<Row>(csv.RecordOptions { trim_cells: true })
 
     // A part that's listed twice could be counted twice.

@@ -18,6 +18,7 @@ pub type Design {
   pub readonly flatness: Flatness,
 }
   claim every finding in @findings { finding.lowest.value >= finding.limit.least }
+  claim @flatness.ripple.is_finite()
 
 pub type Verdict =
   | approved(Design)
@@ -29,18 +30,7 @@ pub fn judge(bench: Bench, stock: [Item], layout: Layout, choice: Choice) -> Ver
   require fits(stock, layout, choice)
 
   claim if result is :approved(design) {
-    design.choice == choice
-      and fits(stock, layout, choice)
-      and identical(design.layout, layout)
-      and shopping.is_list_for(design.purchases, stock, choice.picks)
-  }
-
-  claim if result is :approved(_) {
-    every limit in bench.limits {
-      every hz in safety.checkpoints(bench, limit.band) {
-        safety.measure(bench, circuit_of(stock, layout, choice), limit.subject, hz) >= limit.least
-      }
-    }
+    design.choice == choice and design.is_sound(bench, stock, layout)
   }
 
   // It's only called unsafe for breaking a limit at a frequency that was measured.
@@ -58,6 +48,24 @@ pub fn judge(bench: Bench, stock: [Item], layout: Layout, choice: Choice) -> Ver
   flatness = response.flatness(bench, circuit, choice.reversed)
   if not flatness.ripple.is_finite() { return :incalculable }
   :approved(Design { layout, choice, purchases, findings, flatness })
+}
+
+// Whether this is a design for this layout that the stock can supply twice, that meets every one of
+// the bench's limits, and whose flatness is its own.
+pub spec fn Design.is_sound(self, bench: Bench, stock: [Item], layout: Layout) -> Bool {
+  opaque
+  identical(@layout, layout)
+    and fits(stock, layout, @choice)
+    and shopping.is_list_for(@purchases, stock, @choice.picks)
+    and circuit_of(stock, layout, @choice) returns _
+    and (every limit in bench.limits {
+      safety.meets(bench, circuit_of(stock, layout, @choice), limit)
+    })
+    and response.flatness(bench, circuit_of(stock, layout, @choice), @choice.reversed) returns _
+    and identical(
+      @flatness,
+      response.flatness(bench, circuit_of(stock, layout, @choice), @choice.reversed),
+    )
 }
 
 // Whether each part is given a stock item of its own kind, and each driver a polarity.

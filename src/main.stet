@@ -6,6 +6,7 @@ import cli
 import io
 import system
 import ./folder
+import ./harm
 import ./report
 import ./search
 
@@ -19,6 +20,26 @@ type Effort = Int where 1 <= it <= 1_000_000
 
 Options is cli.Cli { folder as "FOLDER" }
 
+// Each design that's reported is for one of the job's layouts, and is sound for the bench and the
+// stock that were read.
+claim before report.text(inputs, ranking) {
+  (any folder.load(_) returned loaded { identical(inputs, loaded) }) and every entry in ranking {
+    any layout in inputs.job.layouts {
+      entry.name == layout.name
+        and search.is_sound(entry.outcome, inputs.bench, inputs.stock, layout)
+    }
+  }
+}
+
+// The same, from the technician's side, with the job's own figures and not the bench's limits.
+claim before report.text(inputs, ranking) {
+  every entry in ranking {
+    if entry.outcome is :judged(:approved(found), _) { harm.is_harmless(inputs, found) }
+  }
+}
+
+claim before io.write_stdout(bytes) { last report.text returned text and bytes == text.bytes }
+
 fn main() -> u8 {
   options = cli.read<Options>("crossover") catch e { return cli.report(e) }
   inputs = folder.load(options.folder.path()) catch e { return complain(2, e.message) }
@@ -28,6 +49,7 @@ fn main() -> u8 {
     inputs.job.layouts,
     search.Budget.for_effort(options.effort),
   )
+  proof harm.sound_designs_are_harmless(inputs)
   io.write_stdout(report.text(inputs, ranking)) catch e {
     return complain(3, "the output is incomplete: {e.unquoted()}")
   }

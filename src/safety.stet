@@ -28,11 +28,7 @@ pub fn inspect(bench: Bench, circuit: Circuit, limit: Limit) -> Finding {
   proved require bench.electrical.covers(limit.band)
 
   claim identical(result.limit, limit) and limit.band.has(result.lowest.hz)
-  claim if result.is_met() {
-    every hz in checkpoints(bench, limit.band) {
-      measure(bench, circuit, limit.subject, hz) >= limit.least
-    }
-  }
+  claim if result.is_met() { meets(bench, circuit, limit) }
 
   readings = read_all(bench, circuit, limit, checkpoints(bench, limit.band))
   var lowest = readings[lowest_of(readings)]
@@ -43,6 +39,25 @@ pub fn inspect(bench: Bench, circuit: Circuit, limit: Limit) -> Finding {
   }
 
   Finding { limit, lowest }
+}
+
+pub spec fn meets(bench: Bench, circuit: Circuit, limit: Limit) -> Bool {
+  checkpoints(bench, limit.band) returns _ and every hz in checkpoints(bench, limit.band) {
+    is_at_least(bench, circuit, limit.subject, hz, limit.least)
+  }
+}
+
+// Whether the subject's value can be calculated at this frequency, and is no less than `least`.
+pub spec fn is_at_least(
+  bench: Bench,
+  circuit: Circuit,
+  subject: Subject,
+  hz: F64,
+  least: F64,
+) -> Bool {
+  bench.electrical.has(hz)
+    and measure(bench, circuit, subject, hz) returns _
+    and measure(bench, circuit, subject, hz) >= least
 }
 
 // A fine sweep of the band, and every frequency in it at which an impedance was measured.

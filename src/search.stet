@@ -31,6 +31,13 @@ pub data Entry { name: Text, outcome: Outcome }
 // Returns each layout's outcome, flattest first. Those with no design come last, and ties stay in
 // the job's order.
 pub fn rank_layouts(bench: Bench, stock: [Item], layouts: [Layout], budget: Budget) -> List<Entry> {
+  claim result.size == layouts.size
+  claim every entry in result {
+    any layout in layouts {
+      entry.name == layout.name and is_sound(entry.outcome, bench, stock, layout)
+    }
+  }
+
   entries = parallel.map(layouts, layout => Entry {
     name: layout.name,
     outcome: best_design(bench, stock, layout, budget),
@@ -39,12 +46,18 @@ pub fn rank_layouts(bench: Bench, stock: [Item], layouts: [Layout], budget: Budg
   entries.sorted_by(entry => entry.outcome.approved()?.flatness.ripple else F64.infinity())
 }
 
+pub spec fn is_sound(outcome: Outcome, bench: Bench, stock: [Item], layout: Layout) -> Bool {
+  if outcome is :judged(:approved(found), _) { found.is_sound(bench, stock, layout) } else { true }
+}
+
 fn best_design(
   bench: Bench,
   stock: [Item],
   layout: Layout,
   budget: Budget = Budget.for_effort(1),
 ) -> Outcome {
+  claim is_sound(result, bench, stock, layout)
+
   shelf = Shelf(stock, layout) catch shortage { return :short(shortage) }
   fresh = Scout(bench, stock, layout)
   if has_at_most(shelf, budget.choices) {
@@ -82,6 +95,10 @@ fn standing(verdict: Verdict) -> (Int, F64) {
 // that it missed, and there's another proposal. This ends, since there are only so many choices,
 // and the same choice always breaks a limit at the same frequency.
 fn settle(take watcher: Scout, propose: fn(Scout) -> Choice?) -> Verdict {
+  claim if result is :approved(found) {
+    found.is_sound((old watcher).bench, (old watcher).stock, (old watcher).layout)
+  }
+
   loop {
     choice = propose(watcher) else return :incalculable
     verdict = design.judge(watcher.bench, watcher.stock, watcher.layout, choice)

@@ -38,6 +38,15 @@ claim before report.text(inputs, ranking) {
   }
 }
 
+// The report is of the whole ranking, whose first design is the flattest that any layout gave.
+claim before report.text(inputs, ranking) {
+  ranking.size == inputs.job.layouts.size
+    and (every layout in inputs.job.layouts {
+      any entry in ranking { entry.name == layout.name }
+    })
+    and search.is_flattest_first(ranking)
+}
+
 claim before io.write_stdout(bytes) { last report.text returned text and bytes == text.bytes }
 
 fn main() -> u8 {

@@ -8,8 +8,12 @@ import ./statement
 import ./stock { Item }
 
 // Semicolons stand for line breaks.
-pub fn layout_of(body: Str, drivers: [Text] = ["woofer", "tweeter"]) -> Layout {
-  statements = statement.split("layout trial\n" + body.replace(";", "\n"))
+pub fn layout_of(
+  body: Str,
+  drivers: [Text] = ["woofer", "tweeter"],
+  name: Str = "trial",
+) -> Layout {
+  statements = statement.split("layout {name}\n" + body.replace(";", "\n"))
   Layout.parse(statements[0], statements[1..], drivers)
 }
 

@@ -38,6 +38,16 @@ pub fn rank_layouts(bench: Bench, stock: [Item], layouts: [Layout], budget: Budg
     }
   }
 
+  // Each layout is listed with its own outcome, and none is above a flatter one.
+  claim every layout in layouts {
+    any entry in result {
+      entry.name == layout.name
+        and identical(entry.outcome, best_design(bench, stock, layout, budget))
+    }
+  }
+
+  claim is_flattest_first(result)
+
   entries = parallel.map(layouts, layout => Entry {
     name: layout.name,
     outcome: best_design(bench, stock, layout, budget),
@@ -50,6 +60,23 @@ pub spec fn is_sound(outcome: Outcome, bench: Bench, stock: [Item], layout: Layo
   if outcome is :judged(:approved(found), _) { found.is_sound(bench, stock, layout) } else { true }
 }
 
+pub spec fn is_flattest_first(ranking: [Entry]) -> Bool {
+  every later in 0..ranking.size {
+    every earlier in 0..later {
+      if ranking[later].outcome is :judged(verdict, _) {
+        is_as_flat(ranking[earlier].outcome, verdict)
+      }
+    }
+  }
+}
+
+// If `other` approves a design, the outcome has one too, with no more ripple.
+spec fn is_as_flat(outcome: Outcome, other: Verdict) -> Bool {
+  if other is :approved(rival) {
+    outcome is :judged(:approved(found), _) and found.flatness.ripple <= rival.flatness.ripple
+  }
+}
+
 fn best_design(
   bench: Bench,
   stock: [Item],
@@ -58,18 +85,26 @@ fn best_design(
 ) -> Outcome {
   claim is_sound(result, bench, stock, layout)
 
+  // Every run that the budget allows is made, and none of them approves a flatter design.
+  claim if result is :judged(_, :heuristic) {
+    every seed in 0..budget.runs {
+      is_as_flat(result, search_once(Scout(bench, stock, layout), Shelf(stock, layout), seed))
+    }
+  }
+
   shelf = Shelf(stock, layout) catch shortage { return :short(shortage) }
   fresh = Scout(bench, stock, layout)
   if has_at_most(shelf, budget.choices) {
     return :judged(settle(fresh, watcher => try_all(watcher, shelf)), :exhaustive)
   }
 
-  verdicts = parallel.filled_by(
-    budget.runs,
-    seed => settle(fresh, watcher => evolve.propose(watcher, shelf, seed)),
-  )
+  verdicts = parallel.filled_by(budget.runs, seed => search_once(fresh, shelf, seed))
   best = verdicts.min_by(standing) else panic("there's at least one run")
   :judged(best, :heuristic)
+}
+
+fn search_once(fresh: Scout, shelf: Shelf, seed: Int) -> Verdict {
+  settle(fresh, watcher => evolve.propose(watcher, shelf, seed))
 }
 
 fn has_at_most(shelf: Shelf, choices: Int) -> Bool {

@@ -84,6 +84,15 @@ test "matches judging every choice" (values: [Step; 4], counts: [Count; 3], ohms
   }
 }
 
+test "with a level to aim for, the search pads the drivers down to it" {
+  stock = stock_of("L,0.64 mH,0.01,2; C,10 uF,,2; slight,0.1 ohm,,2; half,8 ohm,,2; much,24 ohm,,2")
+  layout = layout_of("resistor R1 amp pad; {first_order.replace("amp", "pad")}")
+  (level, pad) = each((90, "slight"), (84, "half"), (78, "much"))
+  budget = each(Budget.for_effort(1), heuristic_only)
+  found = best_design(bench_of("{settings}; level {level} dB"), stock, layout, budget).approved()
+  expect ids(found, stock) == "{pad} L C"
+}
+
 const heuristic_only = Budget { choices: 0, runs: 4 }
 
 // Has `count` each of seven coils and seven capacitors, including the textbook's.

@@ -47,6 +47,21 @@ claim before report.text(inputs, ranking) {
     and search.is_flattest_first(ranking)
 }
 
+// The search was given the effort that was asked for.
+claim before report.text(inputs, ranking) {
+  any cli.read<Options>(_, _, _, _, _) returned options {
+    identical(
+      ranking,
+      search.rank_layouts(
+        inputs.bench,
+        inputs.stock,
+        inputs.job.layouts,
+        search.Budget.for_effort(options.effort),
+      ),
+    )
+  }
+}
+
 claim before io.write_stdout(bytes) { last report.text returned text and bytes == text.bytes }
 
 fn main() -> u8 {

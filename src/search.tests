@@ -93,6 +93,9 @@ test "with a level to aim for, the search pads the drivers down to it" {
   expect ids(found, stock) == "{pad} L C"
 }
 
+expect Budget.for_effort(1) == Budget { choices: 1_000_000, runs: 16 }
+expect Budget.for_effort(10) == Budget { choices: 10_000_000, runs: 160 }
+
 const heuristic_only = Budget { choices: 0, runs: 4 }
 
 // Has `count` each of seven coils and seven capacitors, including the textbook's.

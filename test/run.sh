@@ -18,8 +18,20 @@ expect_text() {
   grep -qF -- "$2" "$1" || { echo "expected '$2' in $1, but got: $(cat "$1")"; exit 1; }
 }
 
-expect_exit 0 "$PROGRAM" "$(dirname "$0")/../examples/monitors"
+example=$(dirname "$0")/../examples/monitors
+
+expect_exit 0 "$PROGRAM" "$example"
 expect_text out 'Shopping list for two speakers'
+expect_text out 'third-order   ripple 0.42 dB (searched, not every choice tried)'
+expect_text out 'second-order  ripple 0.61 dB (searched, not every choice tried)'
+expect_text out 'first-order   ripple 1.27 dB (every choice tried)'
+
+# The second-order layout has 2.3 million choices. Trying them all shows that the search's was best.
+expect_exit 0 "$PROGRAM" "$example" --effort 3
+expect_text out 'second-order  ripple 0.61 dB (every choice tried)'
+
+expect_exit 2 "$PROGRAM" "$example" --effort 0
+expect_text err '--effort'
 
 expect_exit 2 "$PROGRAM" missing
 expect_text err 'no such file or folder'

@@ -1,0 +1,24 @@
+import ./samples { bench_of, layout_of, second_order, stock_of }
+import ./search { Budget }
+
+const settings = "amplifier 4 ohm; flatten 200 to 10000 Hz; protect tweeter by 12 dB up to 400 Hz"
+
+test "a layout is only said to be tried in full if the budget covers every choice" {
+  // Each of the four parts has two items, and the tweeter two polarities, which makes 32 choices.
+  stock = stock_of("L,1.28 mH,0.001,4; M,3 mH,0.001,4; C,5 uF,,4; D,15 uF,,4; last,6 uF,,1")
+  (choices, method) = each((32, "every choice tried"), (31, "searched, not every choice tried"))
+  (amplifier, line) = each(
+    ("4 ohm", "ripple 0.00 dB ({method})"),
+    ("50 ohm", "rejected ({method}). The closest to safe:"),
+  )
+  bench = bench_of(settings.replace("4 ohm", amplifier))
+  ranking =
+    search.rank_layouts(bench, stock, [layout_of(second_order)], Budget { choices, runs: 2 })
+  expect layouts(bench, ranking).lines()[1] == "  trial  {line}"
+}
+
+test "a layout that can't be calculated says how it was searched too" {
+  expect summary(bench_of(settings), :judged(:incalculable, :heuristic)) == [
+    "rejected (searched, not every choice tried): the sound cancels out, or is too extreme to calculate",
+  ]
+}

@@ -33,6 +33,8 @@ pub fn judge(bench: Bench, stock: [Item], layout: Layout, choice: Choice) -> Ver
     design.choice == choice and design.is_sound(bench, stock, layout)
   }
 
+  claim (result is :out_of_stock) == (shopping.purchases(stock, choice.picks) is none)
+
   // It's only called unsafe for breaking a limit at a frequency that was measured.
   claim if result is :unsafe(faults) {
     faults.size > 0

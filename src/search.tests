@@ -1,3 +1,4 @@
+import ./job { Job }
 import ./samples { bench_of, driver_of, first_order, layout_of, second_order, stock_of }
 
 const settings = "amplifier 4 ohm; flatten 200 to 10000 Hz; protect tweeter by 12 dB up to 400 Hz"
@@ -82,6 +83,67 @@ test "matches judging every choice" (values: [Step; 4], counts: [Count; 3], ohms
   if found is some(best) {
     expect ripples.all(ripple => best.flatness.ripple <= ripple + 1e-9)
   }
+}
+
+// Every part has two items to choose from here, and two drivers have limits of their own.
+test "a three-way matches judging every choice" (
+  values: [Step; 4],
+  cuts: [Step; 2],
+  phases: [Step; 2],
+  level: Step?,
+) {
+  set_time_limit(120s)
+  aim = if level is some(step) { "level {80 + step} dB" } else { "" }
+  text = "amplifier 2.5 ohm; flatten 800 to 1200 Hz; {aim}; "
+    + "driver woofer - -; driver mid - -; driver tweeter - -; "
+    + "protect tweeter by {cuts[0]} dB up to 850 Hz; protect mid by {F64(cuts[1]) / 2.0} dB up to 820 Hz; "
+    + "layout trial; coil L1 amp w; connect woofer w ground; "
+    + "capacitor C1 amp m; connect mid m ground; capacitor C2 amp t; connect tweeter t ground"
+  job = Job.parse(text.replace(";", "\n"))
+  bench = Bench(job, [
+    driver_of("woofer", "800 90 0; 1200 86 -40", "800 6 5; 1200 9 30"),
+    driver_of("mid", "800 86 {phases[0] * 30}; 1200 90 {phases[0] * 30}", "800 8 0; 1200 7 0"),
+    driver_of(
+      "tweeter",
+      "800 84 {phases[1] * 30}; 1200 93 {phases[1] * 30}",
+      "800 12 0; 1200 6 -5",
+    ),
+  ])
+  stock = stock_of(
+    "L,{values[0] * 300} uH,0.3,2; M,{values[1] * 200} uH,0.1,2; "
+      + "A,{values[2] * 2} uF,,4; B,{values[3] * 3} uF,,4"
+  )
+
+  var ripples = List<F64>()
+  for bits in 0..64 {
+    digits = List.filled_by(6, place => (bits >> place) & 1)
+    choice = Choice {
+      picks: [digits[0], 2 + digits[1], 2 + digits[2]],
+      reversed: digits[3..].map(digit => digit == 1),
+    }
+
+    if design.judge(bench, stock, job.layouts[0], choice) is :approved(one) {
+      ripples.push(one.flatness.ripple)
+    }
+  }
+
+  found = best_design(bench, stock, job.layouts[0]).approved()
+  expect (found is none) == ripples.is_empty()
+  if found is some(best) {
+    expect ripples.all(ripple => best.flatness.ripple <= ripple + 1e-9)
+    expect not best.choice.reversed[0]
+  }
+}
+
+test "the dials come to every setting once" (sizes: [Count; 4]) {
+  var dials = List.filled(4, Size(0)), seen = Set<List<Size>>()
+  loop {
+    expect not seen.has(dials) and every index, dial in dials { dial < sizes[index] }
+    seen.add(dials)
+    if not advance(edit dials, sizes.map(size => Size(size))) { break }
+  }
+
+  expect seen.size == sizes[0] * sizes[1] * sizes[2] * sizes[3]
 }
 
 test "with a level to aim for, the search pads the drivers down to it" {

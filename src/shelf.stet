@@ -27,6 +27,11 @@ pub fn Shelf.new(stock: [Item], layout: Layout) -> Shelf {
 }
 
 fn pairs_of(stock: [Item], kind: Kind) -> List<Size> {
+  // No item that could be used is left out of the search.
+  claim every index, item in stock {
+    result.has(index) == (item.component.kind == kind and item.count >= 2)
+  }
+
   var items = List<Size>()
   for index, item in stock {
     if item.component.kind == kind and item.count >= speakers { items.push(index) }
@@ -44,6 +49,9 @@ pub fn Shelf.dial_sizes(self) -> List<Size> {
 
 // Returns none if these positions use more of an item than there is.
 pub fn Shelf.choice_at(self, dials: [Size]) -> Choice? {
+  // The first driver keeps its normal polarity.
+  claim if result is some(choice) { choice.reversed.first() != some(true) }
+
   var picks = List<Size>()
   for part, items in @options {
     if not @has_spare(picks, items[dials[part]]) { return none }

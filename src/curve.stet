@@ -15,10 +15,21 @@ data Point { hz: F64, decibels: F64, degrees: F64 }
 // The points rise in frequency, from one end of the band to the other.
 pub type Curve { pub readonly band: Band, points: List<Point> } where points.size >= 2
   claim @band.low == @points[0].hz and @band.high == @points[@points.size - 1].hz
+  claim every index in 1..@points.size { @points[index - 1].hz < @points[index].hz }
 
 pub fn Curve.parse(text: Str, quantity: Quantity) -> Curve {
+  // No measurement is dropped: each line that starts with a digit gives a point.
+  claim if succeeds {
+    every index, line in text.trim_prefix("\u{feff}").lines() {
+      is_kept(line.trim(), quantity, index + 1, result.points)
+    }
+  }
+
   var points = List<Point>()
   for index, line in text.trim_prefix("\u{feff}").lines() {
+    invariant every point in points { point.hz > 0.0 }
+    invariant every at in 1..points.size { points[at - 1].hz < points[at].hz }
+
     row = line.trim()
     if row.is_empty() or row[0] is '*' | '#' | ';' | '"' { continue }
     if points.is_empty() and row[0].is_letter() { continue }  // These are the columns' titles.
@@ -38,7 +49,16 @@ pub fn Curve.parse(text: Str, quantity: Quantity) -> Curve {
   Curve { band: Band { low: points[0].hz, high: points[points.size - 1].hz }, points }
 }
 
+spec fn is_kept(row: Str, quantity: Quantity, line: Int, points: [Point]) -> Bool {
+  if row.size > 0 and row[0].is_digit() {
+    parse_point(row, quantity, line) returns measured
+      and any point in points { identical(point, measured) }
+  }
+}
+
 fn parse_point(row: Str, quantity: Quantity, line: Int) -> Point {
+  claim if succeeds { result.hz > 0.0 }
+
   // A row has commas or spaces between its numbers, but not some of each, so that a decimal comma
   // can't be mistaken for a separator.
   cells = if row.has(',') { row.split(',').list() } else { row.words().list() }
@@ -67,7 +87,12 @@ fn parse_point(row: Str, quantity: Quantity, line: Int) -> Point {
 // Returns the same angle, between -180 and 180 degrees.
 fn wrap(degrees: F64) -> F64 { (degrees + 180.0).floor_mod(360.0) - 180.0 }
 
-pub fn Curve.frequencies(self) -> List<F64> { @points.map(point => point.hz) }
+pub fn Curve.frequencies(self) -> List<F64> {
+  claim result.size == @points.size
+  claim every index, point in @points { identical(result[index], point.hz) }
+
+  @points.map(point => point.hz)
+}
 
 // Interpolates by pitch between the nearest measurements, turning the phase the shorter way round.
 // This is the only way to read a curve's values, and it never extrapolates.

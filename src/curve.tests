@@ -18,6 +18,30 @@ test "reads what measuring programs export" {
   expect is_close(curve.at(400.0), 1.0, 0.0)
 }
 
+test "a comment may be anywhere, but a title only above the first row" {
+  mark = each("*", "#", ";", "\"")
+  curve = Curve.parse("{mark} 50 0 0\n100 0 0\n  {mark} 150 0 0\n200 0 0", :loudness)
+  expect curve.frequencies() == [100.0, 200.0]
+  expect refusal("100 0 0\nHz dB deg\n200 0 0", :loudness)
+    == "2: expected three numbers: Hz, dB and degrees"
+}
+
+data Row { gap: u8, ohms: u8, degrees: Int where -90 <= it <= 90 }
+
+test "a curve passes through each of its measurements" (first: Row, second: Row, rest: List<Row>) {
+  var hz = 0.0, text = "", measured = List<(F64, F64, F64)>()
+  for row in [first, second].list() + rest {
+    hz += F64(row.gap) + 0.25
+    (ohms, degrees) = (F64(row.ohms) + 0.5, F64(row.degrees))
+    text.add("{hz} {ohms} {degrees}\n")
+    measured.push((hz, ohms, degrees))
+  }
+
+  curve = Curve.parse(text, :impedance)
+  expect curve.frequencies() == measured.map(row => row.0)
+  for (at, ohms, degrees) in measured { expect is_close(curve.at(at), ohms, degrees) }
+}
+
 test "interpolates by pitch" {
   curve = Curve.parse("100 4 -20\n400 16 40\n1600 4 0", :impedance)
   expect is_close(curve.at(200.0), 8.0, 10.0)

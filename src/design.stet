@@ -33,6 +33,12 @@ pub fn judge(bench: Bench, stock: [Item], layout: Layout, choice: Choice) -> Ver
     design.choice == choice and design.is_sound(bench, stock, layout)
   }
 
+  // The report has a line for each finding, so no limit goes unreported.
+  claim if result is :approved(design) {
+    design.findings.size == bench.limits.size
+      and every index, limit in bench.limits { identical(design.findings[index].limit, limit) }
+  }
+
   claim (result is :out_of_stock) == (shopping.purchases(stock, choice.picks) is none)
 
   // It's only called unsafe for breaking a limit at a frequency that was measured.

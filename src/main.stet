@@ -65,6 +65,13 @@ claim before report.text(inputs, ranking) {
 claim before io.write_stdout(bytes) { last report.text returned text and bytes == text.bytes }
 
 fn main() -> u8 {
+  // It exits with 0 only if the report was written, and has a design.
+  claim if result == 0 {
+    io.write_stdout returned _ and any report.text(_, ranking) returned _ {
+      ranking.size > 0 and ranking[0].outcome is :judged(:approved(_), _)
+    }
+  }
+
   options = cli.read<Options>("crossover") catch e { return cli.report(e) }
   inputs = folder.load(options.folder.path()) catch e { return complain(2, e.message) }
   ranking = search.rank_layouts(

@@ -79,6 +79,28 @@ test "each protect line can reject a design, in whatever order they come" with s
   })
 }
 
+test "the layout that's printed is the flattest, wherever it is in the job" with scenarios {
+  rival = "layout first-order\ncoil L1 amp w\nconnect woofer w ground\n"
+    + "capacitor C1 amp t\nconnect tweeter t ground\n"
+  text = each("{job_text}\n{rival}", job_text.replace("layout bare", "{rival}layout bare"))
+  with_job(() => {
+    write_file("job/job.txt", text.replace("by 20 dB", "by 18 dB"))
+    result = run_command("job")
+    expect result.exit_code == 0
+    expect result.stdout.contains(
+      "first\n  second-order  ripple 0.09 dB (every choice tried)\n  first-order   ripple"
+    )
+    expect result.stdout.contains("Shopping list for two speakers: second-order\n")
+  })
+}
+
+test "a peak stays on the loudness chart" with scenarios {
+  with_job(() => {
+    write_file("job/flat.frd", "50 110 0\n90 90 0\n20000 90 0")
+    expect run_command("job").stdout.contains("2 tweeter\n   111 |*")
+  })
+}
+
 test "a mistake names its file and line" with scenarios {
   with_job(() => {
     write_file("job/flat.zma", "20 8 0\n10 8 0")

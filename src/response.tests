@@ -34,6 +34,24 @@ test "with a level to aim for, a flat sound that's too loud is off by the differ
   expect flat.center == 87.0 and flat.ripple.is_near(3.0, 1e-9) and flat.worst.is_near(3.0, 1e-9)
 }
 
+test "every driver counts in the sum, with its own polarity" (reversed: [Bool; 5]) {
+  names = List.filled_by(5, driver => "d{driver}")
+  layout = layout_of(names.map(name => "connect {name} amp ground").join(";"), names)
+  var circuit = Circuit(layout, []), sum = 0.0
+  circuit.solve(1000.0, List.filled(5, complex.one))
+  sounds = List.filled_by(5, driver => complex.one * F64(1 << driver))
+  for driver, sound in sounds {
+    sum += if reversed[driver] { -sound.re } else { sound.re }
+  }
+
+  expect summed_level(circuit, sounds, reversed).is_near(20.0 * sum.abs().log10(), 1e-9)
+}
+
+test "flatness is judged at 24 points an octave, from one end of the band to the other" {
+  frequencies = judged_frequencies(bench_of(settings.replace("100 to 10000", "128 to 1024")))
+  expect frequencies.size == 73 and frequencies[0] == 128.0 and frequencies[72] == 1024.0
+}
+
 test "the running total matches the definition" (first: u8, rest: List<u8>, has_target: Bool) {
   levels = ([first].list() + rest).map(level => F64(level))
   center = if has_target { 90.0 } else { math.sum(levels) / F64(levels.size) }

@@ -87,9 +87,14 @@ def check(folder):
     lowest = min(ohms for ohms, _ in readings.values())
     assert lowest >= float(re.search(r"amplifier (\S+) ohm", job)[1])
     assert abs(lowest - float(re.search(r"falls to (\S+) ohm", report.split("Result")[1])[1])) < 0.011
+    result = report.split("Result")[1]
     for name, cut, top in re.findall(r"protect (\S+) by (\S+) dB up to (\S+) Hz", job):
         bass = [drive for hz, (_, drive) in readings.items() if hz <= float(top)]
-        assert all(decibels(d[name]) <= -float(cut) for d in bass + [measure(float(top))[1]])
+        least = min(-decibels(drive[name]) for drive in bass + [measure(float(top))[1]])
+        assert least >= float(cut)
+        assert re.search(rf"bass at {name} +20 to {top} Hz", report)
+        printed = re.search(rf"bass at {name} is cut by (\S+) dB .* \(limit {cut} dB\)", result)
+        assert 0 <= least - float(printed[1]) < 0.011
 
     low, high = map(float, re.search(r"flatness +(\S+) to (\S+) Hz", report).groups())
     levels = [level(low * (high / low) ** (i / 999)) for i in range(999)]

@@ -1,5 +1,5 @@
 import math { tau }
-import ./samples { bench_of, capacitor, coil, driver_of, first_order, layout_of }
+import ./samples { bench_of, capacitor, coil, driver_of, first_order, layout_of, second_order }
 
 const settings = "amplifier 4 ohm; flatten 100 to 10000 Hz; protect tweeter by 12 dB up to 400 Hz"
 
@@ -65,4 +65,40 @@ test "a resonance is found beside two checkpoints that differ only by rounding" 
   bench = bench_of(settings, wide, wide)
   resonance = each(160.0, 640.0, 2560.0) * each(0.998, 1.002)
   expect load_with_trap(bench, resonance).lowest.value < 0.5
+}
+
+type Step = Int where 0 <= it <= 24
+
+// Goes from `least` up through four octaves.
+fn graded(least: F64, step: Step) -> F64 { least * (F64(step) / 6.0).exp2() }
+
+// The plain way is to look five times as closely as the checkpoints do. The coils have little
+// resistance and the drivers are far from resistive, so that the dips are sharp.
+test "a finer sweep finds nothing lower" (values: [Step; 6], phases: [Step; 4]) {
+  set_time_limit(120s)
+  degrees = phases.map(step => step * 7 - 84)
+  woofer = driver_of(
+    "woofer",
+    "500 90 0; 4000 90 0",
+    "500 6 0; 1100 60 {degrees[0]}; 1150 30 {degrees[1]}; 4000 90 80",
+  )
+  tweeter = driver_of(
+    "tweeter",
+    "500 90 0; 4000 90 0",
+    "500 40 0; 900 200 {degrees[2]}; 4000 6 {degrees[3]}",
+  )
+  bench = bench_of(settings.replace("400 Hz", "2500 Hz"), woofer, tweeter)
+  layout = layout_of("{second_order}; coil L3 t x; capacitor C3 x ground")
+  coils = values[..3].map(step => coil(graded(2e-4, step), 0.02))
+  capacitors = values[3..].map(step => capacitor(graded(3e-6, step)))
+  circuit =
+    Circuit(layout, [coils[0], capacitors[0], capacitors[1], coils[1], coils[2], capacitors[2]])
+
+  for limit in bench.limits {
+    lowest = inspect(bench, circuit, limit).lowest
+    expect lowest.value == measure(bench, circuit, limit.subject, lowest.hz)
+    for hz in limit.band.sweep(5.0 * 96.0 + 1.0) {
+      expect measure(bench, circuit, limit.subject, hz) >= lowest.value - 1e-6
+    }
+  }
 }

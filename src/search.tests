@@ -1,4 +1,5 @@
 import ./job { Job }
+import ./safety { Finding, Reading }
 import ./samples { bench_of, driver_of, first_order, layout_of, second_order, stock_of }
 
 const settings = "amplifier 4 ohm; flatten 200 to 10000 Hz; protect tweeter by 12 dB up to 400 Hz"
@@ -225,4 +226,24 @@ test "layouts are ranked by ripple and then in the job's order, with the rejecte
   expect ranking[0].outcome.approved() is some(peaked)
     and ranking[2].outcome.approved() is some(tilted)
     and peaked.flatness.worst > tilted.flatness.worst
+}
+
+test "of two rejected runs, the one whose largest miss is smaller stands better" {
+  bench = bench_of(settings)
+  faults = [(2.0, 11.0), (3.9, 5.0)].map(
+    ((ohms, cut)) => [
+      Finding { limit: bench.limits[0], lowest: Reading { hz: 100.0, value: ohms } },
+      Finding { limit: bench.limits[1], lowest: Reading { hz: 100.0, value: cut } },
+    ].list()
+  )
+
+  // The first misses by 6 dB and 1 dB, and the second by 0.2 dB and 7 dB.
+  expect standing(:unsafe(faults[0])) < standing(:unsafe(faults[1]))
+  expect standing(:unsafe(faults[1])) < standing(:incalculable)
+}
+
+test "a layout with more choices than an Int can count isn't tried in full" {
+  parts = List.filled_by(64, index => "resistor R{index} amp ground").join(";")
+  stock = stock_of("L,1 mH,0.1,2; C,5 uF,,2; R,8 ohm,,200; S,9 ohm,,200")
+  expect not has_at_most(Shelf(stock, layout_of("{first_order}; {parts}")), Int.max_value())
 }

@@ -1,0 +1,8 @@
+import ./samples { first_order, layout_of, stock_of }
+
+// The heuristic search takes positions that are near each other to have similar values.
+test "a dial goes through the pairs of its part's kind, in order of value" {
+  stock = stock_of("C,9 uF,,2; L,2 mH,0.1,2; last,5 uF,,1; D,470 nF,,3; M,500 uH,0.1,2; E,2 uF,,8")
+  options = Shelf(stock, layout_of(first_order)).options
+  expect options.map(items => items.map(item => stock[item].id).join(" ")) == ["M L", "D E C"]
+}

@@ -35,3 +35,14 @@ test "a part of the wrong kind doesn't fit" {
   stock = stock_of("L,0.64 mH,0.01,2; C,10 uF,,2")
   expect not fits(stock, layout_of(first_order), Choice { picks: [1, 0], reversed: [false, false] })
 }
+
+test "a safe design whose sound cancels exactly isn't approved" {
+  bench =
+    bench_of("amplifier 4 ohm; flatten 100 to 10000 Hz; protect tweeter by 12 dB up to 400 Hz")
+  layout = layout_of("capacitor C1 amp t; connect woofer t ground; connect tweeter t ground")
+  stock = stock_of("C,10 uF,,2")
+  expect judge(bench, stock, layout, Choice { picks: [0], reversed: [false, false] })
+    is :approved(_)
+  expect judge(bench, stock, layout, Choice { picks: [0], reversed: [false, true] })
+    is :incalculable
+}

@@ -113,6 +113,15 @@ test "a mistake names its file and line" with scenarios {
   })
 }
 
+test "a job is refused if none of a protected band was measured" with scenarios {
+  with_job(() => {
+    write_file("job/flat.zma", "500 8 0\n20000 8 0")
+    expect run_command("job") == refused(
+      "job.txt: can't protect tweeter up to 400 Hz, as impedance was measured for every driver only over 500 to 20000 Hz"
+    )
+  })
+}
+
 test "a job can't read outside its folder" with scenarios {
   with_job(() => {
     write_file("job/job.txt", job_text.replace("flat.frd", "../flat.frd"))

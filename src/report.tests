@@ -1,4 +1,4 @@
-import ./samples { bench_of, layout_of, second_order, stock_of }
+import ./samples { bench_of, first_order, layout_of, second_order, stock_of }
 import ./search { Budget }
 
 const settings = "amplifier 4 ohm; flatten 200 to 10000 Hz; protect tweeter by 12 dB up to 400 Hz"
@@ -20,5 +20,17 @@ test "a layout is only said to be tried in full if the budget covers every choic
 test "a layout that can't be calculated says how it was searched too" {
   expect summary(bench_of(settings), :judged(:incalculable, :heuristic)) == [
     "rejected (searched, not every choice tried): the sound cancels out, or is too extreme to calculate",
+  ]
+}
+
+test "a search that can calculate nothing is rejected, and prints no figure" {
+  bench = bench_of(settings)
+  stock = stock_of("L,1 mH,0.1,2; C,1{"0".repeat(300)} uF,,2")
+  ranking =
+    search.rank_layouts(bench, stock, [layout_of(first_order)], Budget { choices: 0, runs: 2 })
+  expect summary(bench, ranking[0].outcome) == [
+    "rejected (searched, not every choice tried). The closest to safe:",
+    "  the circuit is too extreme to calculate at 20 Hz",
+    "  the circuit is too extreme to calculate at 20 Hz",
   ]
 }

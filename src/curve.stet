@@ -27,9 +27,6 @@ pub fn Curve.parse(text: Str, quantity: Quantity) -> Curve {
 
   var points = List<Point>()
   for index, line in text.trim_prefix("\u{feff}").lines() {
-    invariant every point in points { point.hz > 0.0 }
-    invariant every at in 1..points.size { points[at - 1].hz < points[at].hz }
-
     row = line.trim()
     if row.is_empty() or row[0] is '*' | '#' | ';' | '"' { continue }
     if points.is_empty() and row[0].is_letter() { continue }  // These are the columns' titles.

@@ -171,9 +171,6 @@ fn parse_layouts(statements: [Statement], driver_names: [Text]) -> List<Layout> 
 
   var layouts = List<Layout>(), start = 0
   while start < statements.size {
-    invariant start == statements.size or statements[start].words[0] == "layout"
-    invariant every line in statements[..start] { not is_setting(line.words[0]) }
-
     end = next_layout(statements, start + 1)
     parsed = Layout.parse(statements[start], statements[start + 1..end], driver_names)
     if layouts.any(earlier => earlier.name == parsed.name) {

@@ -29,7 +29,9 @@
 - A measurement's numbers are separated by spaces or by commas, and its frequencies must rise. Lines
   that start with `*`, `#`, `;` or `"` are comments, and titles above the first row are skipped.
 - An impedance whose phase is more than 90 degrees from 0 is refused, since no driver has one.
-- A value that equals its limit passes. The report rounds the lowest impedance and bass cut down.
+- A calculated value that equals its limit passes. Nothing is allowed for rounding, so a value that
+  ties exactly on paper may be rejected. The report rounds the lowest impedance and bass cut down.
+- Every `protect` line applies, even if a driver has several. A setting below a layout is refused.
 - The first driver always keeps its normal polarity.
 - Layouts are alternatives, so each may use the whole stock. Ties keep the job's order.
 - A layout has to connect every driver once, and a node that no current can flow through is refused

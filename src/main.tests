@@ -122,6 +122,14 @@ test "a job is refused if none of a protected band was measured" with scenarios 
   })
 }
 
+test "a row that a spreadsheet quoted isn't taken for a comment" with scenarios {
+  with_job(() => {
+    write_file("job/flat.zma", "20,8,0\n900,8,0\n\"5,000\",2,0\n\"20,000\",8,0")
+    expect run_command("job")
+      == refused("flat.zma:3: a number can't have quotes or a thousands separator")
+  })
+}
+
 test "a job can't read outside its folder" with scenarios {
   with_job(() => {
     write_file("job/job.txt", job_text.replace("flat.frd", "../flat.frd"))

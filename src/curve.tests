@@ -42,6 +42,46 @@ test "a curve passes through each of its measurements" (first: Row, second: Row,
   for (at, ohms, degrees) in measured { expect is_close(curve.at(at), ohms, degrees) }
 }
 
+// The ways that a spreadsheet may be set to show a number.
+type NumberFormat = plain | thousands | accounting | decimal_comma | scientific | with_unit
+
+fn NumberFormat.show(self, number: Int) -> Text {
+  match self {
+    :plain => "{number}"
+    :thousands => number.with_commas()
+    :accounting => " {number.with_commas()}.00 "
+    :decimal_comma => if number % 2 == 0 { "{number}" } else { "{number},0" }
+    :scientific => "{number.with_commas()}E+00"
+    :with_unit => "{number.with_commas()} Hz"
+  }
+}
+
+test "however a table was saved, all of its rows are read or it's refused" (
+  gaps: [u8; 8],
+  formats: [NumberFormat; 2],
+  is_tabbed: Bool,
+) {
+  var hz = 0, text = "", measured = List<F64>()
+  for gap in gaps {
+    hz += 2 * Int(gap) + 100
+    cells = [formats[0].show(hz), formats[1].show(8), "0"].map(cell => if cell.has(',') {
+      "\"{cell}\""
+    } else {
+      cell
+    })
+
+    text.add("{cells.join(if is_tabbed { "\t" } else { "," })}\n")
+    measured.push(F64(hz))
+  }
+
+  curve = Curve.parse(text, :impedance) catch _ {
+    expect formats != [:plain, :plain]
+    return
+  }
+
+  expect curve.frequencies() == measured
+}
+
 test "interpolates by pitch" {
   curve = Curve.parse("100 4 -20\n400 16 40\n1600 4 0", :impedance)
   expect is_close(curve.at(200.0), 8.0, 10.0)

@@ -27,7 +27,8 @@
 - Between two measurements, decibels and phase are interpolated by pitch, and the phase turns the
   shorter way round.
 - A measurement's numbers are separated by spaces or by commas, and its frequencies must rise. Lines
-  that start with `*`, `#`, `;` or `"` are comments, and titles above the first row are skipped.
+  that start with `*`, `#`, `;` or `"` are comments, and titles above the first row are skipped. A
+  row of numbers whose first is in quotes, as a spreadsheet saves `"1,000",8,0`, is refused.
 - An impedance whose phase is more than 90 degrees from 0 is refused, since no driver has one.
 - A calculated value that equals its limit passes. Nothing is allowed for rounding, so a value that
   ties exactly on paper may be rejected. The report rounds the lowest impedance and bass cut down.

@@ -28,6 +28,13 @@ pub fn Curve.parse(text: Str, quantity: Quantity) -> Curve {
   var points = List<Point>()
   for index, line in text.trim_prefix("\u{feff}").lines() {
     row = line.trim()
+    if is_quoted_row(row) {
+      fail Mistake {
+        line: index + 1,
+        message: "a number can't have quotes or a thousands separator",
+      }
+    }
+
     if row.is_empty() or row[0] is '*' | '#' | ';' | '"' { continue }
     if points.is_empty() and row[0].is_letter() { continue }  // These are the columns' titles.
 
@@ -44,6 +51,14 @@ pub fn Curve.parse(text: Str, quantity: Quantity) -> Curve {
   }
 
   Curve { band: Band { low: points[0].hz, high: points[points.size - 1].hz }, points }
+}
+
+// A spreadsheet puts quotes around a number that has a comma, and its row then begins as a comment
+// does. It can't be read either, since "1,000" is a thousand in some countries and 1 in others.
+fn is_quoted_row(row: Str) -> Bool {
+  quoted = row.strip_prefix("\"") else return false
+  (cell, some(rest)) = quoted.cut('"') else return false
+  cell.trim().get(0) is some('0'..='9') and rest.bytes.any(byte => byte.is_digit())
 }
 
 spec fn is_kept(row: Str, quantity: Quantity, line: Int, points: [Point]) -> Bool {

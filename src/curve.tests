@@ -26,6 +26,11 @@ test "a comment may be anywhere, but a title only above the first row" {
     == "2: expected three numbers: Hz, dB and degrees"
 }
 
+test "a title in quotes is a comment, even if it begins with a model's number" {
+  title = each(`"18W/8531 at 1 m"`, `"18W, on axis",,`, `"Hz","dB at 1 m","Phase"`)
+  expect Curve.parse("{title}\n100 0 0\n200 0 0", :loudness).frequencies() == [100.0, 200.0]
+}
+
 data Row { gap: u8, ohms: u8, degrees: Int where -90 <= it <= 90 }
 
 test "a curve passes through each of its measurements" (first: Row, second: Row, rest: List<Row>) {

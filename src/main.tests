@@ -101,6 +101,15 @@ test "a peak stays on the loudness chart" with scenarios {
   })
 }
 
+test "the sound isn't said to stay below a narrow peak that its own table shows" with scenarios {
+  with_job(() => {
+    write_file("job/flat.frd", "50 90 0\n9950 90 0\n10000 102 0\n10050 90 0\n20000 90 0")
+    report = run_command("job").stdout
+    expect report.lines().any(line => line.words().list() is ["10000", _, "102.0", ..])
+    expect report.contains("sound stays within 12.11 dB of 89.9 dB")
+  })
+}
+
 test "a mistake names its file and line" with scenarios {
   with_job(() => {
     write_file("job/flat.zma", "20 8 0\n10 8 0")

@@ -45,6 +45,16 @@ pub fn Deviation.add(edit self, level: F64) {
 pub data Flatness { center: F64, ripple: F64, worst: F64 }
 
 pub fn flatness(bench: Bench, circuit: Circuit, reversed: [Bool]) -> Flatness {
+  // Wherever a loudness was measured in the band, the sound is within `worst` of the center.
+  claim every driver in bench.drivers {
+    every hz in driver.loudness.frequencies() {
+      if bench.flatten.has(hz) and result.worst.is_finite() {
+        point_at(bench, circuit, reversed, hz) returns _
+          and (point_at(bench, circuit, reversed, hz).sum - result.center).abs() <= result.worst
+      }
+    }
+  }
+
   levels = judged_frequencies(bench).map(hz => point_at(bench, circuit, reversed, hz).sum)
   var deviation = Deviation(bench.level), worst = 0.0
   for level in levels { deviation.add(level) }

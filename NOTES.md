@@ -21,7 +21,9 @@
 6. I get the flattest safe design that was found, and I'm told whether every one was tried.
 
 ## Other rules that a user would notice
-- Flatness is judged at 24 points an octave, evenly spaced in pitch. Measurements aren't smoothed.
+- Ripple is judged at 24 points an octave, evenly spaced in pitch. The distance that the sound "stays
+  within" also covers every measured frequency in the band, and 96 points an octave. Measurements
+  aren't smoothed.
 - If part of the band to flatten wasn't measured, that part is dropped and the report says so. If
   none of it was, the job is refused.
 - Between two measurements, decibels and phase are interpolated by pitch, and the phase turns the

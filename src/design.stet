@@ -18,7 +18,7 @@ pub type Design {
   pub readonly flatness: Flatness,
 }
   claim every finding in @findings { finding.lowest.value >= finding.limit.least }
-  claim @flatness.ripple.is_finite()
+  claim @flatness.ripple.is_finite() and @flatness.worst.is_finite()
 
 pub type Verdict =
   | approved(Design)
@@ -54,7 +54,7 @@ pub fn judge(bench: Bench, stock: [Item], layout: Layout, choice: Choice) -> Ver
   if not faults.is_empty() { return :unsafe(faults) }
 
   flatness = response.flatness(bench, circuit, choice.reversed)
-  if not flatness.ripple.is_finite() { return :incalculable }
+  if not (flatness.ripple.is_finite() and flatness.worst.is_finite()) { return :incalculable }
   :approved(Design { layout, choice, purchases, findings, flatness })
 }
 

@@ -106,7 +106,7 @@ test "the sound isn't said to stay below a narrow peak that its own table shows"
     write_file("job/flat.frd", "50 90 0\n9950 90 0\n10000 102 0\n10050 90 0\n20000 90 0")
     report = run_command("job").stdout
     expect report.lines().any(line => line.words().list() is ["10000", _, "102.0", ..])
-    expect report.contains("sound stays within 12.11 dB of 89.9 dB")
+    expect report.contains("sound stays within 12.06 dB of 89.9 dB")
   })
 }
 

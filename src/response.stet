@@ -2,6 +2,7 @@
 import ./bench { Bench }
 import ./circuit { Circuit }
 import ./complex { Complex }
+import ./safety
 
 // The drivers' combined loudness in dB, at the frequency that the circuit was last solved for.
 pub fn summed_level(solved: Circuit, sounds: [Complex], reversed: [Bool]) -> F64 {
@@ -14,7 +15,7 @@ pub fn summed_level(solved: Circuit, sounds: [Complex], reversed: [Bool]) -> F64
   sum.decibels()
 }
 
-// Flatness is judged at these frequencies. They're even in pitch, so that every octave counts the
+// Ripple is judged at these frequencies. They're even in pitch, so that every octave counts the
 // same, however the measurements were spaced.
 pub fn judged_frequencies(bench: Bench) -> List<F64> {
   claim every hz in result { bench.flatten.has(hz) }
@@ -56,14 +57,34 @@ pub fn flatness(bench: Bench, circuit: Circuit, reversed: [Bool]) -> Flatness {
   }
 
   levels = judged_frequencies(bench).map(hz => point_at(bench, circuit, reversed, hz).sum)
-  var deviation = Deviation(bench.level), worst = 0.0
+  var deviation = Deviation(bench.level)
   for level in levels { deviation.add(level) }
-  for level in levels { worst = max(worst, (level - deviation.center).abs()) }
+  center = deviation.center
+  distances = scanned_frequencies(bench)
+    .map(hz => (point_at(bench, circuit, reversed, hz).sum - center).abs())
   Flatness {
-    center: deviation.center,
+    center,
     ripple: (deviation.squares / F64(levels.size)).sqrt(),
-    worst,
+    worst: distances.max() else panic("a band has at least one frequency"),
   }
+}
+
+// The worst point is looked for at these, since a narrow peak can lie between two of the judged
+// frequencies.
+fn scanned_frequencies(bench: Bench) -> List<F64> {
+  claim every hz in result { bench.flatten.has(hz) }
+  claim every driver in bench.drivers {
+    every hz in driver.loudness.frequencies() {
+      if bench.flatten.has(hz) {
+        any scanned in result { identical(scanned, hz) }
+      }
+    }
+  }
+
+  measured = bench.drivers.flat_map(driver => driver.loudness.frequencies())
+  judged_frequencies(bench)
+    + safety.checkpoints(bench, bench.flatten)
+    + measured.filter(hz => bench.flatten.has(hz))
 }
 
 // The loudness in dB of the whole speaker, and of each driver by itself.

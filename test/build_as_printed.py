@@ -103,6 +103,11 @@ def check(folder):
     assert abs(ripple - float(re.search(r"a ripple of (\S+) dB", report)[1])) < 0.02
     assert ripple < 0.5, "the search should flatten these drivers well"
 
+    worst, center = map(float, re.search(r"stays within (\S+) dB of (\S+) dB", report).groups())
+    measured = {hz for curve in loudness.values() for hz in curve.hz if low <= hz <= high}
+    farthest = max(abs(x - center) for x in levels + [level(hz) for hz in measured])
+    assert abs(farthest - worst) < 0.056  # The center is rounded to 0.1 dB, and the distance to 0.01.
+
     rows = [list(map(float, row.split())) for row in report.split("Response\n")[1].splitlines()[1:]]
     assert len(rows) == 31
     for hz, ohms, *printed in rows:

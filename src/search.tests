@@ -41,6 +41,16 @@ test "the flattest choice gives way when it's unsafe at one narrow spot" {
     == "lossy C"
 }
 
+test "a narrow dip counts when the closest to safe is chosen" {
+  // The capacitor just misses the tweeter's limit, and only the lossy coil covers the woofer's dip.
+  stock = stock_of("flat,0.64 mH,0.01,2; lossy,0.64 mH,2.5,2; C,13 uF,,2")
+  woofer = driver_of("woofer", "20 90 0; 20000 90 0", "20 8 0; 51 8 0; 52 2 0; 53 8 0; 20000 8 0")
+  bench = bench_of(settings, woofer: woofer)
+  budget = each(Budget.for_effort(1), heuristic_only)
+  expect best_design(bench, stock, layout_of(first_order), budget) is :judged(:unsafe([fault]), _)
+    and fault.limit.subject == :cut(1)
+}
+
 test "a stock of parts that can't be calculated gives no design" {
   stock = stock_of("L,1 mH,0.1,2; C,1{"0".repeat(300)} uF,,2")
   expect best_design(bench_of(settings), stock, layout_of(first_order))

@@ -96,6 +96,40 @@ test "matches judging every choice" (values: [Step; 4], counts: [Count; 3], ohms
   }
 }
 
+test "no choice is closer to safe than the one that a rejection shows" (
+  values: [Step; 4],
+  resistances: [Step; 2],
+  dip: [Step; 2],
+  cut: Step,
+) {
+  set_time_limit(120s)
+  hz = 200 + 50 * dip[0]
+  woofer = driver_of(
+    "woofer",
+    "200 90 0; 1000 90 0",
+    "200 6 5; {hz - 5} 7 -20; {hz} {F64(dip[1]) / 2.0} 0; {hz + 5} 7 20; 1000 9 30",
+  )
+  bench = bench_of(
+    "amplifier 7 ohm; flatten 900 to 1000 Hz; protect tweeter by {cut} dB up to 500 Hz",
+    woofer,
+  )
+  stock = stock_of(
+    "L,{values[0] * 300} uH,{F64(resistances[0]) / 4.0},2; A,{values[1] * 2} uF,,2; "
+      + "M,{values[2] * 200} uH,{F64(resistances[1]) / 4.0},2; B,{values[3] * 5} uF,,2"
+  )
+  layout = layout_of(first_order)
+
+  :judged(shown, :exhaustive) = best_design(bench, stock, layout) else panic("it has few choices")
+  if shown is :approved(_) { return }
+  for coil in [0, 2] {
+    for capacitor in [1, 3] {
+      choice = Choice { picks: [coil, capacitor], reversed: [false, false] }
+      other = design.judge(bench, stock, layout, choice)
+      expect other is :unsafe(_) and standing(shown).1 <= standing(other).1 + 0.01
+    }
+  }
+}
+
 // Every part has two items to choose from here, and two drivers have limits of their own.
 test "a three-way matches judging every choice" (
   values: [Step; 4],

@@ -34,6 +34,8 @@
 - An impedance whose phase is more than 90 degrees from 0 is refused, since no driver has one.
 - A calculated value that equals its limit passes. Nothing is allowed for rounding, so a value that
   ties exactly on paper may be rejected. The report rounds the lowest impedance and bass cut down.
+- For a rejected layout, "the closest to safe" is the choice whose largest miss is the fewest dB, to
+  within 0.01 dB. Its smaller misses may be avoidable.
 - Every `protect` line applies, even if a driver has several. A setting below a layout is refused.
 - The first driver always keeps its normal polarity.
 - Layouts are alternatives, so each may use the whole stock. Ties keep the job's order.

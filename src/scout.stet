@@ -76,8 +76,14 @@ pub fn Scout.score_below(self, choice: Choice, bar: Score) -> Score? {
   score
 }
 
-pub fn Scout.thinks_safe(self, choice: Choice) -> Bool {
-  @score_below(choice, worst) is some(score) and score.shortfall == 0.0
+// Each choice has its dips at slightly different frequencies, so without this allowance a rejected
+// layout would be searched again and again, for gains too small to print.
+const negligible_decibels = 0.01
+
+// Whether the scout takes a choice for safer than it is, given that it misses a limit by `miss` dB.
+pub fn Scout.is_misled(self, choice: Choice, miss: F64) -> Bool {
+  score = @score_below(choice, worst) else return false
+  score.shortfall == 0.0 or miss.is_nan() or miss > score.shortfall + negligible_decibels
 }
 
 // By how many dB a value misses its limit.

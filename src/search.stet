@@ -5,6 +5,7 @@ import ./bench { Bench }
 import ./design { Choice, Design, Verdict }
 import ./evolve
 import ./layout { Layout }
+import ./safety { Finding }
 import ./scout { Scout }
 import ./shelf { Shelf, Shortage }
 import ./stock { Item }
@@ -117,16 +118,18 @@ fn has_at_most(shelf: Shelf, choices: Int) -> Bool {
 fn standing(verdict: Verdict) -> (Int, F64) {
   match verdict {
     :approved(found) => (0, found.flatness.ripple)
-    :unsafe(faults) => (
-      1,
-      faults.map(fault => scout.shortfall(fault.limit, fault.lowest.value)).max()
-        else panic("an unsafe verdict has a fault"),
-    )
+    :unsafe(faults) => (1, largest_miss(faults))
     :incalculable | :out_of_stock => (2, 0.0)
   }
 }
 
-// Has a proposal judged. If the scout was wrong to think it safe, the scout learns the frequency
+// In dB.
+fn largest_miss(faults: [Finding]) -> F64 {
+  faults.map(fault => scout.shortfall(fault.limit, fault.lowest.value)).max()
+    else panic("an unsafe verdict has a fault")
+}
+
+// Has a proposal judged. If the scout took it for safer than it is, the scout learns the frequency
 // that it missed, and there's another proposal. This ends, since there are only so many choices,
 // and the same choice always breaks a limit at the same frequency.
 fn settle(take watcher: Scout, propose: fn(Scout) -> Choice?) -> Verdict {
@@ -138,7 +141,7 @@ fn settle(take watcher: Scout, propose: fn(Scout) -> Choice?) -> Verdict {
     choice = propose(watcher) else return :incalculable
     verdict = design.judge(watcher.bench, watcher.stock, watcher.layout, choice)
     :unsafe(faults) = verdict else return verdict
-    if not watcher.thinks_safe(choice) { return verdict }
+    if not watcher.is_misled(choice, largest_miss(faults)) { return verdict }
 
     var has_learned = false
     for fault in faults {

@@ -1,5 +1,5 @@
 import ./job { Job }
-import ./safety { Finding, Reading }
+import ./safety { Reading }
 import ./samples { bench_of, driver_of, first_order, layout_of, second_order, stock_of }
 
 const settings = "amplifier 4 ohm; flatten 200 to 10000 Hz; protect tweeter by 12 dB up to 400 Hz"

@@ -30,3 +30,12 @@ test "a job that can't be judged is refused" {
   expect refusal("20 90 0; 40 90 0", "5 8 0; 10 8 0")
     == "the drivers' impedance files have no frequency in common"
 }
+
+test "loudness files that only meet at one frequency leave nothing to flatten" {
+  woofer = driver_of("woofer", "20 90 0; 2000 90 0", "20 8 0; 20000 8 0")
+  tweeter = driver_of("tweeter", "2000 90 0; 20000 90 0", "20 8 0; 20000 8 0")
+  expect bench_of(settings, woofer, tweeter) fails Mistake {
+    line: none,
+    message: "flatness can't be judged at 2000 Hz alone, which is all that every file covers of the band to flatten",
+  }
+}

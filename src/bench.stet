@@ -29,6 +29,9 @@ pub type Bench {
   claim @electrical.covers(@acoustic) and @acoustic.covers(@flatten)
   claim every limit in @limits { @electrical.covers(limit.band) }
 
+  // Any sound at all is flat at a single frequency.
+  claim @flatten.low < @flatten.high
+
 pub fn Bench.new(job: Job, take drivers: List<Driver>) -> Bench {
   require drivers.size > 0
 

@@ -25,7 +25,7 @@
   within" also covers every measured frequency in the band, and 96 points an octave. Measurements
   aren't smoothed.
 - If part of the band to flatten wasn't measured, that part is dropped and the report says so. If
-  none of it was, the job is refused.
+  none of it was, or just one frequency is left, the job is refused.
 - Between two measurements, decibels and phase are interpolated by pitch, and the phase turns the
   shorter way round.
 - A measurement's numbers are separated by spaces or by commas, and its frequencies must rise. Lines

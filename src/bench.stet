@@ -45,6 +45,12 @@ pub fn Bench.new(job: Job, take drivers: List<Driver>) -> Bench {
     else fail Mistake { message: "the loudness and impedance files have no frequency in common" }
   flatten = acoustic.overlap(job.flatten)
     else fail Mistake { message: "the band to flatten is outside the measured {acoustic}" }
+  if flatten.low == flatten.high {
+    fail Mistake {
+      message: "flatness can't be judged at {flatten.low} Hz alone, which is all that every file "
+        + "covers of the band to flatten",
+    }
+  }
 
   var limits: List<Limit> = [Limit { subject: :load, least: job.least_ohms, band: electrical }]
   for protection in job.protections {

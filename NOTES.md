@@ -5,6 +5,29 @@
   only on the impedance files, so they're judged wherever every driver's impedance was measured.
   Flatness is judged only where every driver's loudness was measured too. One range for all three
   would let a tweeter's short loudness sweep hide a dangerous dip in the bass.
+- **Should a job be refused when one impedance file is shorter than another?** Today it isn't, and
+  the report only lists the ranges. With the tweeter's impedance measured from 530 Hz, a design was
+  approved for a 4 ohm amplifier that falls to 3.4 ohm at 173 Hz, where the woofer's file has a dip.
+  The alternative is to refuse the job until every file reaches as far, or to print a warning.
+- **Should every driver but the woofer need a `protect` line?** A job doesn't say which driver is the
+  tweeter, and one line for any driver will do. So a job that only protects another driver can get
+  a design with its tweeter wired straight to the amplifier. The alternative is a line for each
+  driver, which could say that it needs no protection.
+- **What if the phase turns more than 180 degrees between two rows?** It's taken to turn the shorter
+  way, with no warning, even in a file whose phase is unwrapped. With a meter's time of flight left
+  in the example's files, and 8 rows an octave at different frequencies in each, the second-order
+  layout got other parts and the wrong tweeter polarity. With 48 rows an octave it was right. The
+  alternatives are to refuse or warn of large steps, which noisy measurements have too, or to have
+  the job give a delay to take out.
+- **How little of the band to flatten is too little?** Any two frequencies will do. Loudness files
+  that share only 2000 to 2100 Hz give a design with a ripple of 0.00 dB, which says nothing of the
+  rest. The report gives the range. The alternative is a least width, such as an octave.
+- **Should a narrow peak count toward ripple?** One that lies between two of ripple's frequencies
+  shows in the distance that the sound "stays within", but doesn't affect the choice of parts. The
+  alternative is to average over every measured row, which would slow the search.
+- **Should a value that ties with its limit on paper always pass?** Two flat 7 ohm drivers in
+  parallel read 3.49 ohm, and are rejected for a limit of 3.5. The alternative is an allowance for
+  rounding, which loosens a safety limit by that much.
 - **How much bass is too much?** The spec gives no figure, so the job has to. It names a frequency,
   and how many dB the voltage at the tweeter must be below the amplifier's at that frequency and at
   every measured one below it.
@@ -38,6 +61,9 @@
   within 0.01 dB. Its smaller misses may be avoidable.
 - Every `protect` line applies, even if a driver has several. A setting below a layout is refused.
 - The first driver always keeps its normal polarity.
+- Both speakers get the same stock item for each part, so two ids with one each don't make a pair.
+- Every row of stock.csv has to be a part, so a row of empty cells is refused. No two columns may
+  have the same title, even if they're ignored.
 - Layouts are alternatives, so each may use the whole stock. Ties keep the job's order.
 - A layout has to connect every driver once, and a node that no current can flow through is refused
   as a likely typo.

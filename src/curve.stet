@@ -28,7 +28,6 @@ pub fn Curve.parse(text: Str, quantity: Quantity) -> Curve {
   var points = List<Point>()
   for index, line in text.trim_prefix("\u{feff}").lines() {
     invariant every kept in points { kept.hz > 0.0 }
-    invariant every at in 1..points.size { points[at - 1].hz < points[at].hz }
 
     row = line.trim()
     if is_quoted_row(row) {

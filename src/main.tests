@@ -178,3 +178,62 @@ test "absurd measurements give a report or a refusal, and no crash" with scenari
     expect run_command("job").exit_code == exit_code
   })
 }
+
+const two_way = """
+  amplifier 4 ohm
+  flatten 100 to 16000 Hz
+  driver woofer woofer.frd woofer.zma
+  driver tweeter tweeter.frd tweeter.zma
+  protect tweeter by 12 dB up to 600 Hz
+
+  layout second-order
+    coil L1 amp w
+    capacitor C1 w ground
+    connect woofer w ground
+    capacitor C2 amp t
+    coil L2 t ground
+    connect tweeter t ground
+  """
+
+const two_way_stock = """
+  id,value,resistance,count
+  L050,0.5 mH,0.1,4
+  L128,1.28 mH,0.2,4
+  C5,5 uF,,4
+  C15,15 uF,,4
+  """
+
+// Gives a driver files of its own, in which it's flat.
+fn write_driver(name: Str, decibels: Int = 90, impedance: Str = "20 8 0\n20000 8 0") {
+  write_file("job/{name}.frd", "20 {decibels} 0\n20480 {decibels} 0")
+  write_file("job/{name}.zma", impedance)
+}
+
+fn with_two_way(scene: fn()) {
+  with_job(() => {
+    write_file("job/job.txt", two_way)
+    write_file("job/stock.csv", two_way_stock)
+    write_driver("woofer")
+    write_driver("tweeter")
+    scene()
+  })
+}
+
+test "an impedance file that starts late can't hide another driver's dip" with scenarios {
+  with_two_way(() => {
+    write_file("job/woofer.zma", "20 8 0\n170 3 0\n530 8 0\n20000 8 0")
+    write_file("job/tweeter.zma", "530 8 0\n20000 8 0")
+    expect run_command("job") == refused(
+      "job.txt: tweeter.zma has to reach down to 25.1 Hz, to come within a third of an octave of the other impedance files"
+    )
+  })
+}
+
+test "an impedance file that ends early is refused" with scenarios {
+  with_two_way(() => {
+    write_file("job/woofer.zma", "20 8 0\n15800 8 0")
+    expect run_command("job") == refused(
+      "job.txt: woofer.zma has to reach up to 15874.1 Hz, to come within a third of an octave of the other impedance files"
+    )
+  })
+}

@@ -29,6 +29,13 @@ pub type Bench {
   claim @electrical.covers(@acoustic) and @acoustic.covers(@flatten)
   claim every limit in @limits { @electrical.covers(limit.band) }
 
+  // From 20 to 20000 Hz, no more than a third of an octave at either end of an impedance file goes
+  // unjudged. The ratio is the cube root of 2.
+  claim every driver in @drivers {
+    @electrical.low <= max(driver.impedance.band.low, 20.0) * 1.2599210498948732
+      and @electrical.high >= min(driver.impedance.band.high, 20000.0) / 1.2599210498948732
+  }
+
   // Any sound at all is flat at a single frequency.
   claim @flatten.low < @flatten.high
 

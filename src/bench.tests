@@ -1,3 +1,4 @@
+import arrays
 import ./samples { bench_of, driver_of }
 
 const settings = "amplifier 4 ohm; flatten 50 to 30000 Hz; protect tweeter by 12 dB up to 400 Hz"
@@ -38,4 +39,60 @@ test "loudness files that only meet at one frequency leave nothing to flatten" {
     line: none,
     message: "flatness can't be judged at 2000 Hz alone, which is all that every file covers of the band to flatten",
   }
+}
+
+// Each is within a third of an octave of some of the others, and only just too far from some.
+const starts = [5.0, 19.0, 20.0, 25.19, 25.2, 31.7, 31.8, 200.0]
+const ends = [900.0, 12500.0, 15800.0, 15874.0, 15874.1, 20000.0, 21000.0, 48000.0]
+
+type Pick = Int where 0 <= it <= 7
+
+fn three_way_refusal(ranges: [Band; 3]) -> Text? {
+  text = "driver 0 - 0.zma; driver 1 - 1.zma; driver 2 - 2.zma; "
+    + "amplifier 4 ohm; flatten 50 to 30000 Hz; protect 2 by 12 dB up to 400 Hz; "
+    + "layout bare; connect 0 amp ground; connect 1 amp ground; connect 2 amp ground"
+  drivers = List.filled_by(
+    3,
+    index => driver_of(
+      "{index}",
+      "20 90 0; 20000 90 0",
+      "{ranges[index].low} 8 0; {ranges[index].high} 8 0",
+    ),
+  )
+
+  _ = Bench(Job.parse(text.replace(";", "\n")), drivers) catch e { return e.message }
+  none
+}
+
+fn is_short(range: Band, ranges: [Band]) -> Bool {
+  ranges.any(
+    other => (max(range.low, 20.0) / max(other.low, 20.0)).log2() > 1.0 / 3.0
+      or (min(other.high, 20000.0) / min(range.high, 20000.0)).log2() > 1.0 / 3.0
+  )
+}
+
+// Returns the number that follows these words.
+fn figure_after(words: Str, message: Str) -> F64? {
+  rest = try message.cut_text(words).1
+  rest.cut(' ').0.to_float()
+}
+
+test "just the short impedance files are refused, until they reach as far as they're told" (
+  lows: [Pick; 3],
+  highs: [Pick; 3],
+) {
+  var ranges = arrays.map([0, 1, 2], at => Band { low: starts[lows[at]], high: ends[highs[at]] })
+  for index in 0..3 {
+    if not is_short(ranges[index], ranges) { continue }
+    message = three_way_refusal(ranges) else "accepted"
+    expect message.starts_with("{index}.zma has to reach ")
+    ranges[index] = Band {
+      low: figure_after("down to ", message) else ranges[index].low,
+      high: figure_after("up to ", message) else ranges[index].high,
+    }
+
+    expect not is_short(ranges[index], ranges)
+  }
+
+  expect three_way_refusal(ranges) is none
 }

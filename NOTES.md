@@ -5,10 +5,6 @@
   only on the impedance files, so they're judged wherever every driver's impedance was measured.
   Flatness is judged only where every driver's loudness was measured too. One range for all three
   would let a tweeter's short loudness sweep hide a dangerous dip in the bass.
-- **Should a job be refused when one impedance file is shorter than another?** Today it isn't, and
-  the report only lists the ranges. With the tweeter's impedance measured from 530 Hz, a design was
-  approved for a 4 ohm amplifier that falls to 3.4 ohm at 173 Hz, where the woofer's file has a dip.
-  The alternative is to refuse the job until every file reaches as far, or to print a warning.
 - **Should every driver but the woofer need a `protect` line?** A job doesn't say which driver is the
   tweeter, and one line for any driver will do. So a job that only protects another driver can get
   a design with its tweeter wired straight to the amplifier. The alternative is a line for each
@@ -42,6 +38,8 @@
 4. Nothing is judged at a frequency that I didn't measure.
 5. If I buy the printed parts and wire them as printed, I get the printed curves.
 6. I get the flattest safe design that was found, and I'm told whether every one was tried.
+7. Between 20 and 20000 Hz, the amplifier's limit is judged to within a third of an octave of both
+   ends of every impedance file.
 
 ## Other rules that a user would notice
 - Ripple is judged at 24 points an octave, evenly spaced in pitch. The distance that the sound "stays
@@ -49,6 +47,8 @@
   aren't smoothed.
 - If part of the band to flatten wasn't measured, that part is dropped and the report says so. If
   none of it was, or just one frequency is left, the job is refused.
+- Of several impedance files that are too short, the first in the job is named. How far it has to
+  reach is rounded outward to 0.1 Hz, so that the figure is enough.
 - Between two measurements, decibels and phase are interpolated by pitch, and the phase turns the
   shorter way round.
 - A measurement's numbers are separated by spaces or by commas, and its frequencies must rise. Lines

@@ -2,8 +2,11 @@
 import ./band { Band }
 import ./complex { Complex }
 import ./curve { Curve }
-import ./job { Job, Protection }
+import ./job { DriverFiles, Job, Protection }
 import ./mistake { Mistake }
+
+const audible = Band { low: 20.0, high: 20000.0 }
+const third_octave = 1.2599210498948732  // As a ratio of frequencies.
 
 pub data Driver { name: Text, loudness: Curve, impedance: Curve }
 
@@ -30,11 +33,8 @@ pub type Bench {
   claim every limit in @limits { @electrical.covers(limit.band) }
 
   // From 20 to 20000 Hz, no more than a third of an octave at either end of an impedance file goes
-  // unjudged. The ratio is the cube root of 2.
-  claim every driver in @drivers {
-    @electrical.low <= max(driver.impedance.band.low, 20.0) * 1.2599210498948732
-      and @electrical.high >= min(driver.impedance.band.high, 20000.0) / 1.2599210498948732
-  }
+  // unjudged.
+  claim every driver in @drivers { nearly_covers(@electrical, driver.impedance.band) }
 
   // Any sound at all is flat at a single frequency.
   claim @flatten.low < @flatten.high
@@ -46,8 +46,7 @@ pub fn Bench.new(job: Job, take drivers: List<Driver>) -> Bench {
     identical(result.drivers, old drivers) and result.is_for(job)
   }
 
-  electrical = common_band(drivers[0].impedance.band, drivers.map(driver => driver.impedance.band))
-    else fail Mistake { message: "the drivers' impedance files have no frequency in common" }
+  electrical = electrical_band(drivers, job.drivers)
   acoustic = common_band(electrical, drivers.map(driver => driver.loudness.band))
     else fail Mistake { message: "the loudness and impedance files have no frequency in common" }
   flatten = acoustic.overlap(job.flatten)
@@ -101,6 +100,59 @@ spec fn enforces(limit: Limit, protection: Protection, measured: Band) -> Bool {
     and limit.band.high == min(protection.up_to, measured.high)
 }
 
+// The ratio is the cube root of 2.
+spec fn nearly_covers(band: Band, other: Band) -> Bool {
+  band.low <= max(other.low, 20.0) * 1.2599210498948732
+    and band.high >= min(other.high, 20000.0) / 1.2599210498948732
+}
+
+fn electrical_band(drivers: [Driver], files: [DriverFiles]) -> Band {
+  require drivers.size > 0
+  claim if succeeds {
+    every driver in drivers {
+      driver.impedance.band.covers(result) and nearly_covers(result, driver.impedance.band)
+    }
+  }
+
+  claim if succeeds {
+    every hz: F64 {
+      result.has(hz) == every driver in drivers { driver.impedance.band.has(hz) }
+    }
+  }
+
+  bands = drivers.map(driver => driver.impedance.band)
+  for index, band in bands { check_reach(files[index].impedance, band, bands) }
+  common_band(bands[0], bands)
+    else fail Mistake { message: "the drivers' impedance files have no frequency in common" }
+}
+
+// The limits are only judged where every impedance was measured, so one short file could hide a dip
+// that another shows. No file has to make up for another's sweep beyond the audible band.
+fn check_reach(file: Str, band: Band, all: [Band]) {
+  claim if succeeds {
+    every other in all { nearly_covers(band, other) }
+  }
+
+  latest_start = all.map(other => max(other.low, audible.low) * third_octave).min()
+    else panic("there's at least one file")
+  earliest_end = all.map(other => min(other.high, audible.high) / third_octave).max()
+    else panic("there's at least one file")
+
+  // The figures are rounded outward, so that a file that reaches them is accepted.
+  var needs = List<Text>()
+  if band.low > latest_start {
+    needs.push("down to {(latest_start * 10.0).floor() / 10.0} Hz")
+  }
+
+  if band.high < earliest_end { needs.push("up to {(earliest_end * 10.0).ceil() / 10.0} Hz") }
+  if not needs.is_empty() {
+    fail Mistake {
+      message: "{file} has to reach {needs.join(" and ")}, to come within a third of an octave of "
+        + "the other impedance files",
+    }
+  }
+}
+
 fn common_band(first: Band, others: [Band]) -> Band? {
   claim if result is some(common) {
     every hz: F64 {
@@ -110,6 +162,11 @@ fn common_band(first: Band, others: [Band]) -> Band? {
 
   claim if result is some(common) {
     first.covers(common) and every band in others { band.covers(common) }
+  }
+
+  claim if result is some(common) {
+    (common.low == first.low or any band in others { common.low == band.low })
+      and (common.high == first.high or any band in others { common.high == band.high })
   }
 
   var common = first

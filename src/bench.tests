@@ -3,8 +3,10 @@ import ./samples { bench_of, driver_of }
 
 const settings = "amplifier 4 ohm; flatten 50 to 30000 Hz; protect tweeter by 12 dB up to 400 Hz"
 
-fn refusal(loudness: Str, impedance: Str) -> Text {
-  _ = bench_of(settings, tweeter: driver_of("tweeter", loudness, impedance)) catch e {
+// The texts are the tweeter's files. The woofer has the same impedance, unless it's given its own.
+fn refusal(loudness: Str, impedance: Str, woofer_impedance: Str? = none) -> Text {
+  woofer = driver_of("woofer", "20 90 0; 20000 90 0", woofer_impedance else impedance)
+  _ = bench_of(settings, woofer, driver_of("tweeter", loudness, impedance)) catch e {
     return e.message
   }
 
@@ -13,11 +15,11 @@ fn refusal(loudness: Str, impedance: Str) -> Text {
 
 test "a short loudness sweep narrows what's flattened, but not what's kept safe" {
   bench =
-    bench_of(settings, tweeter: driver_of("tweeter", "300 90 0; 18000 90 0", "30 8 0; 40000 8 0"))
+    bench_of(settings, tweeter: driver_of("tweeter", "300 90 0; 18000 90 0", "25 8 0; 40000 8 0"))
   expect bench.flatten == Band { low: 300.0, high: 18000.0 }
   expect bench.limits == [
-    Limit { subject: :load, least: 4.0, band: Band { low: 30.0, high: 20000.0 } },
-    Limit { subject: :cut(1), least: 12.0, band: Band { low: 30.0, high: 400.0 } },
+    Limit { subject: :load, least: 4.0, band: Band { low: 25.0, high: 20000.0 } },
+    Limit { subject: :cut(1), least: 12.0, band: Band { low: 25.0, high: 400.0 } },
   ]
 }
 
@@ -28,7 +30,7 @@ test "a job that can't be judged is refused" {
     == "the band to flatten is outside the measured 20 to 40 Hz"
   expect refusal("20 90 0; 40 90 0", "50 8 0; 20000 8 0")
     == "the loudness and impedance files have no frequency in common"
-  expect refusal("20 90 0; 40 90 0", "5 8 0; 10 8 0")
+  expect refusal("20 90 0; 40 90 0", "100 8 0; 110 8 0", "115 8 0; 120 8 0")
     == "the drivers' impedance files have no frequency in common"
 }
 
@@ -39,6 +41,13 @@ test "loudness files that only meet at one frequency leave nothing to flatten" {
     line: none,
     message: "flatness can't be judged at 2000 Hz alone, which is all that every file covers of the band to flatten",
   }
+}
+
+test "a short impedance file is told of both its ends, and even if it meets no other file" {
+  expect refusal("20 90 0; 20000 90 0", "500 8 0; 5000 8 0", "100 8 0; 10000 8 0")
+    == "tweeter.zma has to reach down to 125.9 Hz and up to 7937.1 Hz, to come within a third of an octave of the other impedance files"
+  expect refusal("20 90 0; 20000 90 0", "5 8 0; 10 8 0", "20 8 0; 20000 8 0")
+    == "tweeter.zma has to reach up to 15874.1 Hz, to come within a third of an octave of the other impedance files"
 }
 
 // Each is within a third of an octave of some of the others, and only just too far from some.

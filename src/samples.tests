@@ -35,7 +35,7 @@ pub fn bench_of(
   woofer: Driver = ideal("woofer"),
   tweeter: Driver = ideal("tweeter"),
 ) -> Bench {
-  text = "driver woofer - -; driver tweeter - -; {settings}; "
+  text = "driver woofer - woofer.zma; driver tweeter - tweeter.zma; {settings}; "
     + "layout bare; connect woofer amp ground; connect tweeter amp ground"
   Bench(Job.parse(text.replace(";", "\n")), [woofer, tweeter])
 }

@@ -112,6 +112,7 @@ test "no choice is closer to safe than the one that a rejection shows" (
   bench = bench_of(
     "amplifier 7 ohm; flatten 900 to 1000 Hz; protect tweeter by {cut} dB up to 500 Hz",
     woofer,
+    driver_of("tweeter", "200 90 0; 1000 90 0", "200 8 0; 1000 8 0"),
   )
   stock = stock_of(
     "L,{values[0] * 300} uH,{F64(resistances[0]) / 4.0},2; A,{values[1] * 2} uF,,2; "

@@ -237,3 +237,31 @@ test "an impedance file that ends early is refused" with scenarios {
     )
   })
 }
+
+const three_way = """
+  amplifier 3 ohm
+  flatten 100 to 16000 Hz
+  driver woofer woofer.frd woofer.zma
+  driver mid mid.frd mid.zma
+  driver tweeter tweeter.frd tweeter.zma
+  protect mid by 6 dB up to 100 Hz
+  protect woofer by 0.01 dB up to 20 Hz
+
+  layout three-way
+    coil L1 amp w
+    connect woofer w ground
+    capacitor C1 amp a
+    coil L2 a m
+    connect mid m ground
+    connect tweeter amp ground
+  """
+
+test "a forgotten protect line doesn't leave the tweeter bare" with scenarios {
+  with_two_way(() => {
+    write_file("job/job.txt", three_way)
+    write_driver("mid")
+    expect run_command("job") == refused(
+      "job.txt: tweeter needs either `protect DRIVER by N dB up to N Hz` or `unprotected DRIVER`, above the layouts"
+    )
+  })
+}

@@ -17,7 +17,9 @@ const stock_file = "stock.csv"
 pub fn load(folder: Path) -> Inputs {
   // The job, the stock and each driver's curves come from the files that should hold them.
   claim if succeeds {
-    any read_file(_, name) returned text { name == job_file and result.job.obeys(text) }
+    any read_file(_, name) returned text {
+      name == job_file and result.job.obeys(text) and result.job.forgets_no_driver(text)
+    }
   }
 
   claim if succeeds {

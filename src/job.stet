@@ -25,6 +25,18 @@ pub spec fn Job.obeys(self, text: Str) -> Bool {
   }
 }
 
+// Whether each driver has a limit on its bass, or else a line of this text that waives it by name.
+pub spec fn Job.forgets_no_driver(self, text: Str) -> Bool {
+  every index, driver in @drivers {
+    (any protection in @protections { protection.driver == index })
+      or any line in statement.split(text) { waives(line, driver.name) }
+  }
+}
+
+spec fn waives(line: Statement, driver: Text) -> Bool {
+  line.words is ["unprotected", name] and name == driver
+}
+
 spec fn is_kept(
   words: [Text],
   least_ohms: F64?,
@@ -82,6 +94,7 @@ table Setting | form: Str {
 pub fn Job.parse(text: Str) -> Job {
   // No setting is dropped or overridden, wherever it is in the file.
   claim if succeeds { result.obeys(text) }
+  claim if succeeds { result.forgets_no_driver(text) }
 
   statements = statement.split(text)
   first_layout = next_layout(statements, 0)

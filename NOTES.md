@@ -5,10 +5,6 @@
   only on the impedance files, so they're judged wherever every driver's impedance was measured.
   Flatness is judged only where every driver's loudness was measured too. One range for all three
   would let a tweeter's short loudness sweep hide a dangerous dip in the bass.
-- **Should every driver but the woofer need a `protect` line?** A job doesn't say which driver is the
-  tweeter, and one line for any driver will do. So a job that only protects another driver can get
-  a design with its tweeter wired straight to the amplifier. The alternative is a line for each
-  driver, which could say that it needs no protection.
 - **What if the phase turns more than 180 degrees between two rows?** It's taken to turn the shorter
   way, with no warning, even in a file whose phase is unwrapped. With a meter's time of flight left
   in the example's files, and 8 rows an octave at different frequencies in each, the second-order
@@ -40,6 +36,7 @@
 6. I get the flattest safe design that was found, and I'm told whether every one was tried.
 7. Between 20 and 20000 Hz, the amplifier's limit is judged to within a third of an octave of both
    ends of every impedance file.
+8. No driver goes without a limit on its bass unless I said so by name.
 
 ## Other rules that a user would notice
 - Ripple is judged at 24 points an octave, evenly spaced in pitch. The distance that the sound "stays

@@ -57,7 +57,7 @@ const ends = [900.0, 12500.0, 15800.0, 15874.0, 15874.1, 20000.0, 21000.0, 48000
 type Pick = Int where 0 <= it <= 7
 
 fn three_way_refusal(ranges: [Band; 3]) -> Text? {
-  text = "driver 0 - 0.zma; driver 1 - 1.zma; driver 2 - 2.zma; "
+  text = "driver 0 - 0.zma; driver 1 - 1.zma; driver 2 - 2.zma; unprotected 0; unprotected 1; "
     + "amplifier 4 ohm; flatten 50 to 30000 Hz; protect 2 by 12 dB up to 400 Hz; "
     + "layout bare; connect 0 amp ground; connect 1 amp ground; connect 2 amp ground"
   drivers = List.filled_by(

@@ -59,13 +59,14 @@ spec fn is_kept(
         and spells(cut, protection.cut)
         and spells(hz, protection.up_to)
     }
+    ["unprotected", name] => any driver in drivers { driver.name == name }
     [first, ..] => not is_setting(first)
     [] => false
   }
 }
 
 spec fn is_setting(word: Text) -> Bool {
-  word is "amplifier" | "flatten" | "level" | "driver" | "protect"
+  word is "amplifier" | "flatten" | "level" | "driver" | "protect" | "unprotected"
 }
 
 spec fn spells(word: Text, number: F64) -> Bool { identical(word.to_float(), some(number)) }
@@ -81,6 +82,7 @@ data Settings {
   level: F64? = none,
   drivers: List<DriverFiles> = [],
   protections: List<Protection> = [],
+  unprotected: List<Text> = [],  // The names of the drivers that can take full bass.
 }
 
 table Setting | form: Str {
@@ -89,6 +91,7 @@ table Setting | form: Str {
   level       | "level N dB"
   driver      | "driver NAME LOUDNESS_FILE IMPEDANCE_FILE"
   protect     | "protect DRIVER by N dB up to N Hz"
+  unprotected | "unprotected DRIVER"
 }
 
 pub fn Job.parse(text: Str) -> Job {
@@ -101,6 +104,9 @@ pub fn Job.parse(text: Str) -> Job {
   var settings = Settings {}
   for index, line in statements[..first_layout] {
     invariant every earlier in statements[..index] { settings.keeps(earlier) }
+    invariant every name in settings.unprotected {
+      any written in statements { waives(written, name) }
+    }
 
     settings.add(line)
   }
@@ -109,6 +115,14 @@ pub fn Job.parse(text: Str) -> Job {
   least_ohms = settings.least_ohms else fail missing(:amplifier)
   flatten = settings.flatten else fail missing(:flatten)
   if settings.drivers.is_empty() { fail missing(:driver) }
+  for index, driver in settings.drivers {
+    if settings.is_protected(index) or settings.unprotected.has(driver.name) { continue }
+    fail Mistake {
+      message: "{driver.name} needs either `{Setting.protect.form}` or "
+        + "`{Setting.unprotected.form}`, above the layouts",
+    }
+  }
+
   if settings.protections.is_empty() { fail missing(:protect) }
 
   Job {
@@ -131,6 +145,8 @@ fn Settings.add(edit self, line: Statement) {
     if succeeds and (old self).keeps(other) { @keeps(other) }
   }
 
+  claim every name in @unprotected { (old @unprotected).has(name) or waives(line, name) }
+
   match line.words {
     ["amplifier", ohms, "ohm" | "ohms"] => set_once(edit @least_ohms, positive(ohms, line), line)
     ["flatten", low, "to", high, "Hz"] => {
@@ -148,11 +164,19 @@ fn Settings.add(edit self, line: Statement) {
     }
     ["protect", name, "by", cut, "dB", "up", "to", hz, "Hz"] => {
       driver = @find_driver(name) else fail line.mistake("no driver above is named {name}")
+      if @unprotected.has(name) { fail contradiction(name, line) }
       @protections.push(Protection { driver, cut: positive(cut, line), up_to: positive(hz, line) })
     }
+    ["unprotected", name] => {
+      driver = @find_driver(name) else fail line.mistake("no driver above is named {name}")
+      if @is_protected(driver) { fail contradiction(name, line) }
+      if @unprotected.has(name) { fail line.mistake("`unprotected {name}` is given twice") }
+      @unprotected.push(name)
+    }
     else => {
-      setting = Setting.from_name(line.words[0])
-        else fail line.mistake("expected amplifier, flatten, level, driver, protect or layout")
+      setting = Setting.from_name(line.words[0]) else fail line.mistake(
+        "expected amplifier, flatten, level, driver, protect, unprotected or layout"
+      )
       fail line.mistake("expected `{setting.form}`")
     }
   }
@@ -160,6 +184,14 @@ fn Settings.add(edit self, line: Statement) {
 
 fn Settings.find_driver(self, name: Str) -> Size? {
   @drivers.find_where(driver => driver.name == name)
+}
+
+fn Settings.is_protected(self, driver: Size) -> Bool {
+  @protections.any(protection => protection.driver == driver)
+}
+
+fn contradiction(driver: Str, line: Statement) -> Mistake {
+  line.mistake("{driver} can't have both `protect` and `unprotected` lines")
 }
 
 fn set_once<T: Plain>(edit setting: T?, take value: T, line: Statement) {

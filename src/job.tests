@@ -4,6 +4,7 @@ const sample = """
   driver low a.frd a.zma
   driver high b.frd b.zma
   protect high by 20 dB up to 500 Hz
+  unprotected low
   layout bare
     connect low amp ground
     connect high amp ground
@@ -31,8 +32,8 @@ test "reads a job" {
 }
 
 test "every protect line is kept, even two for one driver" {
-  more = "protect low by 6 dB up to 40 Hz\nprotect high by 30 dB up to 200 Hz\nlayout bare"
-  expect Job.parse(sample.replace("layout bare", more)).protections == [
+  more = "protect low by 6 dB up to 40 Hz\nprotect high by 30 dB up to 200 Hz"
+  expect Job.parse(sample.replace("unprotected low", more)).protections == [
     Protection { driver: 1, cut: 20.0, up_to: 500.0 },
     Protection { driver: 0, cut: 6.0, up_to: 40.0 },
     Protection { driver: 1, cut: 30.0, up_to: 200.0 },
@@ -40,9 +41,14 @@ test "every protect line is kept, even two for one driver" {
 }
 
 test "a setting below a layout is refused, and not skipped" {
-  setting = each("protect low by 6 dB up to 40 Hz", "amplifier 8 ohm", "driver mid c.frd c.zma")
+  setting = each(
+    "protect low by 6 dB up to 40 Hz",
+    "amplifier 8 ohm",
+    "driver mid c.frd c.zma",
+    "unprotected high",
+  )
   expect refusal("layout simple", "{setting}\nlayout simple")
-    == "9: expected coil, capacitor, resistor or connect, and then a name and two nodes"
+    == "10: expected coil, capacitor, resistor or connect, and then a name and two nodes"
 }
 
 test "a figure that's too large for a float is refused" {
@@ -53,8 +59,10 @@ test "a figure that's too large for a float is refused" {
 
 test "no limit may be left out" {
   expect refusal("amplifier", "#") == "0: `amplifier N ohm` is needed, above the layouts"
-  expect refusal("protect", "#")
+  expect refusal("protect high", "unprotected high #")
     == "0: `protect DRIVER by N dB up to N Hz` is needed, above the layouts"
+  expect refusal("protect high", "#")
+    == "0: high needs either `protect DRIVER by N dB up to N Hz` or `unprotected DRIVER`, above the layouts"
   expect refusal("flatten", "#") == "0: `flatten N to N Hz` is needed, above the layouts"
   expect refusal(sample[(sample.find_bytes("layout") else 0)..], "")
     == "0: at least one `layout NAME` is needed"
@@ -65,13 +73,43 @@ test "a mistake is reported with its line" {
   expect refusal("4 ohm", "nan ohm") == "1: nan isn't a number above 0"
   expect refusal("# from its manual", "\namplifier 2 ohms") == "2: amplifier is given twice"
   expect refusal("flatten", "smooth")
-    == "2: expected amplifier, flatten, level, driver, protect or layout"
+    == "2: expected amplifier, flatten, level, driver, protect, unprotected or layout"
   expect refusal("80 to", "20000 to") == "2: the lower frequency must come first"
   expect refusal("driver high", "driver low") == "4: two drivers are named low"
   expect refusal("protect high", "protect top") == "5: no driver above is named top"
+  expect refusal("driver low", "unprotected low\ndriver low") == "3: no driver above is named low"
+  expect refusal("unprotected low", each("unprotected", "unprotected low high"))
+    == "6: expected `unprotected DRIVER`"
+  expect refusal("layout bare", "unprotected low\nlayout bare")
+    == "7: `unprotected low` is given twice"
   expect refusal("by 20", "by -20") == "5: -20 isn't a number above 0"
-  expect refusal("layout simple", "layout bare") == "9: two layouts are named bare"
-  expect refusal("layout simple", "layout") == "9: expected `layout NAME`, with a one-word name"
+  expect refusal("layout simple", "layout bare") == "10: two layouts are named bare"
+  expect refusal("layout simple", "layout") == "10: expected `layout NAME`, with a one-word name"
+}
+
+type Unit = low | high
+type BassLine = protect(Unit) | unprotected(Unit)
+type BassLines = List<BassLine> where it.size <= 5
+
+test "each driver needs protect lines or one unprotected line, in any order" (lines: BassLines) {
+  text = lines.map(line => match line {
+    :protect(unit) => "protect {unit.name} by 20 dB up to 500 Hz"
+    :unprotected(unit) => "unprotected {unit.name}"
+  })
+
+  message = refusal("protect high by 20 dB up to 500 Hz\nunprotected low", text.join("\n"))
+  at_fault = Unit.all.filter(unit => {
+    waivers = lines.count(line => line == :unprotected(unit))
+    waivers != if lines.has(:protect(unit)) { 0 } else { 1 }
+  })
+
+  if not at_fault.is_empty() {
+    expect at_fault.any(unit => message.contains(unit.name))
+  } else if lines.any(line => line is :protect(_)) {
+    expect message == "accepted"
+  } else {
+    expect message == "0: `protect DRIVER by N dB up to N Hz` is needed, above the layouts"
+  }
 }
 
 test "a damaged job is read or refused, with no crash" (position: u16, byte: u8?) {

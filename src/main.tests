@@ -7,6 +7,7 @@ const job_text = """
   driver woofer flat.frd flat.zma
   driver tweeter flat.frd flat.zma
   protect tweeter by 20 dB up to 400 Hz
+  unprotected woofer
 
   layout bare
     connect woofer amp ground
@@ -71,7 +72,7 @@ test "each protect line can reject a design, in whatever order they come" with s
     ("protect tweeter by 20 dB up to 400 Hz", "protect woofer by 9 dB up to 40 Hz")
   lines = each("{lenient}\n{strict}", "{strict}\n{lenient}")
   with_job(() => {
-    write_file("job/job.txt", job_text.replace(lenient, lines))
+    write_file("job/job.txt", job_text.replace(lenient, lines).replace("unprotected woofer", ""))
     result = run_command("job")
     expect result.exit_code == 1
     expect result.stdout.contains("bass at woofer is cut by 0.21 dB at 20 Hz (limit 9 dB)")
@@ -185,6 +186,7 @@ const two_way = """
   driver woofer woofer.frd woofer.zma
   driver tweeter tweeter.frd tweeter.zma
   protect tweeter by 12 dB up to 600 Hz
+  unprotected woofer
 
   layout second-order
     coil L1 amp w
@@ -245,7 +247,7 @@ const three_way = """
   driver mid mid.frd mid.zma
   driver tweeter tweeter.frd tweeter.zma
   protect mid by 6 dB up to 100 Hz
-  protect woofer by 0.01 dB up to 20 Hz
+  unprotected woofer
 
   layout three-way
     coil L1 amp w
@@ -263,5 +265,18 @@ test "a forgotten protect line doesn't leave the tweeter bare" with scenarios {
     expect run_command("job") == refused(
       "job.txt: tweeter needs either `protect DRIVER by N dB up to N Hz` or `unprotected DRIVER`, above the layouts"
     )
+  })
+}
+
+test "a driver can't be both protected and unprotected, and one has to be protected"
+    with scenarios {
+  with_two_way(() => {
+    text = two_way.replace("unprotected woofer", "unprotected woofer\nunprotected tweeter")
+    write_file("job/job.txt", text)
+    expect run_command("job")
+      == refused("job.txt:7: tweeter can't have both `protect` and `unprotected` lines")
+    write_file("job/job.txt", text.replace("protect tweeter by 12 dB up to 600 Hz", ""))
+    expect run_command("job")
+      == refused("job.txt: `protect DRIVER by N dB up to N Hz` is needed, above the layouts")
   })
 }

@@ -29,13 +29,14 @@ pub fn driver_of(name: Str, loudness: Str, impedance: Str) -> Driver {
 // A driver that's 90 dB loud and a plain 8 ohms, from 20 Hz to 20 kHz.
 pub fn ideal(name: Str) -> Driver { driver_of(name, "20 90 0; 20000 90 0", "20 8 0; 20000 8 0") }
 
-// `settings` are lines of a job file, with semicolons for line breaks.
+// `settings` are lines of a job file, with semicolons for line breaks. The woofer is unprotected.
 pub fn bench_of(
   settings: Str,
   woofer: Driver = ideal("woofer"),
   tweeter: Driver = ideal("tweeter"),
 ) -> Bench {
-  text = "driver woofer - woofer.zma; driver tweeter - tweeter.zma; {settings}; "
+  text = "driver woofer - woofer.zma; driver tweeter - tweeter.zma; "
+    + "unprotected woofer; {settings}; "
     + "layout bare; connect woofer amp ground; connect tweeter amp ground"
   Bench(Job.parse(text.replace(";", "\n")), [woofer, tweeter])
 }

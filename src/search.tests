@@ -141,7 +141,7 @@ test "a three-way matches judging every choice" (
   set_time_limit(120s)
   aim = if level is some(step) { "level {80 + step} dB" } else { "" }
   text = "amplifier 2.5 ohm; flatten 800 to 1200 Hz; {aim}; "
-    + "driver woofer - -; driver mid - -; driver tweeter - -; "
+    + "driver woofer - -; driver mid - -; driver tweeter - -; unprotected woofer; "
     + "protect tweeter by {cuts[0]} dB up to 850 Hz; protect mid by {F64(cuts[1]) / 2.0} dB up to 820 Hz; "
     + "layout trial; coil L1 amp w; connect woofer w ground; "
     + "capacitor C1 amp m; connect mid m ground; capacitor C2 amp t; connect tweeter t ground"

@@ -124,7 +124,7 @@ THREE_WAY = """
 amplifier 6 ohm; flatten 80 to 18000 Hz
 driver woofer woofer.frd woofer.zma; driver mid mid.frd mid.zma
 driver tweeter tweeter.frd tweeter.zma
-protect tweeter by 25 dB up to 850 Hz; protect mid by 12 dB up to 160 Hz
+protect tweeter by 25 dB up to 850 Hz; protect mid by 12 dB up to 160 Hz; unprotected woofer
 layout three-way
 coil L1 amp w; capacitor C1 w d; resistor R1 d ground; connect woofer w ground
 resistor R2 amp a; capacitor C2 a b; coil L2 b ground; coil L3 b m; capacitor C3 m ground

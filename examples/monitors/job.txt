@@ -5,6 +5,7 @@ flatten 80 to 18000 Hz
 driver woofer  woofer.frd  woofer.zma
 driver tweeter tweeter.frd tweeter.zma
 protect tweeter by 20 dB up to 850 Hz
+unprotected woofer
 
 layout first-order
   coil       L1       amp  w

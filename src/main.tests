@@ -280,3 +280,21 @@ test "a driver can't be both protected and unprotected, and one has to be protec
       == refused("job.txt: `protect DRIVER by N dB up to N Hz` is needed, above the layouts")
   })
 }
+
+const in_step_report: [u8] = embed "../test/in_step.out"
+
+test "drivers in step get the design for no phase at all, though one is unwrapped" with scenarios {
+  with_two_way(() => {
+    expected = CommandResult { stdout: in_step_report.utf8_lossy() }
+    expect run_command("job") == expected
+
+    // Both turn by 90 degrees an octave.
+    write_file("job/woofer.frd", "20 90 0\n20480 90 -900")
+    write_file(
+      "job/tweeter.frd",
+      "20 90 360\n40 90 270\n80 90 180\n160 90 90\n320 90 0\n640 90 270\n"
+        + "1280 90 180\n2560 90 90\n5120 90 0\n10240 90 270\n20480 90 180",
+    )
+    expect run_command("job") == expected
+  })
+}

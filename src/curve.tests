@@ -94,8 +94,61 @@ test "interpolates by pitch" {
 }
 
 test "a phase that wraps between two points doesn't swing through zero" {
-  curve = Curve.parse("100 0 -170\n400 0 {each(170, -190, 530)}", :loudness)
+  curve = Curve.parse("100 0 -170\n400 0 {each(170, -190)}", :loudness)
   expect is_close(curve.at(200.0), 1.0, 180.0)
+}
+
+type Wrapped = Int where -360 <= it <= 360
+type Unwrapped = Int where 360 < it.abs() and -9000 <= it <= 9000
+
+// Expects rows that are an octave apart, with these phases, to turn evenly by `turn` between them.
+fn expect_turns(phases: [Int], turn: fn(Int, Int) -> Int) {
+  var text = ""
+  for index, degrees in phases { text.add("{1 << index} 0 {degrees}\n") }
+  curve = Curve.parse(text, :loudness)
+  for index in 1..phases.size {
+    (from, to) = (phases[index - 1], phases[index])
+    for share in [0.0, 0.137, 0.5, 0.91, 1.0] {
+      hz = F64(1 << (index - 1)) * share.exp2()
+      expect is_close(curve.at(hz), 1.0, F64(from) + share * F64(turn(from, to)))
+    }
+  }
+}
+
+test "a phase beyond 360 degrees, in any row, has the whole file followed as it's written" (
+  others: [Wrapped; 4],
+  beyond: Unwrapped,
+  more: Unwrapped?,
+) {
+  var phases = others.map(degrees => Int(degrees))
+  if more is some(degrees) { phases[2] = degrees }
+  phases.insert(each(0..=4), beyond)
+  expect_turns(phases, (from, to) => to - from)
+}
+
+test "a phase that stays within 360 degrees turns the shorter way" (phases: [Wrapped; 5]) {
+  expect_turns(phases.map(degrees => Int(degrees)), (from, to) => {
+    var turn = to - from
+    while turn >= 180 { turn -= 360 }
+    while turn < -180 { turn += 360 }
+    turn
+  })
+}
+
+test "a file is unwrapped only beyond 360 degrees, and never if it's of impedance" {
+  sign = each(1.0, -1.0)
+  expect is_close(Curve.parse("100 0 0\n400 0 {sign * 360.0}", :loudness).at(200.0), 1.0, 0.0)
+  expect is_close(
+    Curve.parse("100 0 0\n400 0 {sign * 360.5}", :loudness).at(200.0),
+    1.0,
+    sign * 180.25,
+  )
+  expect is_close(
+    Curve.parse("100 8 0\n400 8 {sign * 380.0}", :impedance).at(200.0),
+    8.0,
+    sign * 10.0,
+  )
+  expect is_close(Curve.parse("100 0 -170\n400 0 530", :loudness).at(200.0), 1.0, 180.0)
 }
 
 test "refuses what can't be a measurement" {

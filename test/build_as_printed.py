@@ -9,6 +9,7 @@ import csv
 import math
 import os
 import re
+import shutil
 import subprocess
 from collections import Counter
 from pathlib import Path
@@ -21,12 +22,18 @@ class Curve:
         rows = [line.split() for line in path.read_text().splitlines() if line[0] != "*"]
         self.hz = [float(row[0]) for row in rows]
         self.values = [cmath.rect(magnitude(float(v)), math.radians(float(p))) for _, v, p in rows]
+        self.degrees = [float(row[2]) for row in rows]
+        self.is_unwrapped = path.suffix == ".frd" and any(abs(p) > 360 for p in self.degrees)
 
     def at(self, hz):
         assert self.hz[0] <= hz <= self.hz[-1], f"{hz} Hz wasn't measured"
         i = max(bisect.bisect_left(self.hz, hz), 1)
         share = math.log(hz / self.hz[i - 1]) / math.log(self.hz[i] / self.hz[i - 1])
-        return self.values[i - 1] * (self.values[i] / self.values[i - 1]) ** share
+        value = self.values[i - 1] * (self.values[i] / self.values[i - 1]) ** share
+        if not self.is_unwrapped:
+            return value
+        degrees = (1 - share) * self.degrees[i - 1] + share * self.degrees[i]
+        return cmath.rect(abs(value), math.radians(degrees))
 
 
 def part_impedance(item, hz):
@@ -151,6 +158,19 @@ def write_large_job(folder):
                 print(hz, abs(load), math.degrees(cmath.phase(load)), file=zma)
 
 
+def write_distant_job(folder):
+    """The example with a meter's time of flight left in, so that its phase takes long steps."""
+    shutil.copytree(EXAMPLE, folder)
+    for path in folder.glob("*.frd"):
+        curve, degrees = Curve(path, lambda db: 10 ** (db / 20)), 0
+        with path.open("w") as frd:
+            for hz, value, written in zip(curve.hz, curve.values, curve.degrees):
+                degrees += math.remainder(written - degrees, 360)
+                print(hz, decibels(value), degrees - 360 * hz / 343, file=frd)
+
+
 check(EXAMPLE)
+write_distant_job(Path("distant"))
+check(Path("distant"))
 write_large_job(Path("large"))
 assert "REVERSED" in check(Path("large")), "a reversed driver should be among those checked"

@@ -5,12 +5,6 @@
   only on the impedance files, so they're judged wherever every driver's impedance was measured.
   Flatness is judged only where every driver's loudness was measured too. One range for all three
   would let a tweeter's short loudness sweep hide a dangerous dip in the bass.
-- **What if the phase turns more than 180 degrees between two rows?** It's taken to turn the shorter
-  way, with no warning, even in a file whose phase is unwrapped. With a meter's time of flight left
-  in the example's files, and 8 rows an octave at different frequencies in each, the second-order
-  layout got other parts and the wrong tweeter polarity. With 48 rows an octave it was right. The
-  alternatives are to refuse or warn of large steps, which noisy measurements have too, or to have
-  the job give a delay to take out.
 - **How little of the band to flatten is too little?** Any two frequencies will do. Loudness files
   that share only 2000 to 2100 Hz give a design with a ripple of 0.00 dB, which says nothing of the
   rest. The report gives the range. The alternative is a least width, such as an octave.
@@ -37,6 +31,7 @@
 7. Between 20 and 20000 Hz, the amplifier's limit is judged to within a third of an octave of both
    ends of every impedance file.
 8. No driver goes without a limit on its bass unless I said so by name.
+9. An unwrapped phase is followed as I wrote it.
 
 ## Other rules that a user would notice
 - Ripple is judged at 24 points an octave, evenly spaced in pitch. The distance that the sound "stays
@@ -46,8 +41,8 @@
   none of it was, or just one frequency is left, the job is refused.
 - Of several impedance files that are too short, the first in the job is named. How far it has to
   reach is rounded outward to 0.1 Hz, so that the figure is enough.
-- Between two measurements, decibels and phase are interpolated by pitch, and the phase turns the
-  shorter way round.
+- Between two measurements, decibels and phase are interpolated by pitch. An impedance's phase
+  always turns the shorter way round, even if it's written beyond 360 degrees.
 - A measurement's numbers are separated by spaces or by commas, and its frequencies must rise. Lines
   that start with `*`, `#`, `;` or `"` are comments, and titles above the first row are skipped. A
   row of numbers whose first is in quotes, as a spreadsheet saves `"1,000",8,0`, is refused.

@@ -9,11 +9,16 @@ pub table Quantity | columns: Str {
   impedance        | "Hz, ohms and degrees"
 }
 
-// An impedance is kept in decibels too, so that both kinds of curve are interpolated alike.
+// An impedance is kept in decibels too, so that both kinds of curve are interpolated alike. The
+// phase is as it was written.
 data Point { hz: F64, decibels: F64, degrees: F64 }
 
 // The points rise in frequency, from one end of the band to the other.
-pub type Curve { pub readonly band: Band, points: List<Point> } where points.size >= 2
+pub type Curve {
+  pub readonly band: Band,
+  points: List<Point>,
+  is_unwrapped: Bool,  // Whether the phases count whole turns.
+} where points.size >= 2
   claim @band.low == @points[0].hz and @band.high == @points[@points.size - 1].hz
   claim every index in 1..@points.size { @points[index - 1].hz < @points[index].hz }
 
@@ -52,7 +57,9 @@ pub fn Curve.parse(text: Str, quantity: Quantity) -> Curve {
     fail Mistake { message: "at least two frequencies must be measured" }
   }
 
-  Curve { band: Band { low: points[0].hz, high: points[points.size - 1].hz }, points }
+  band = Band { low: points[0].hz, high: points[points.size - 1].hz }
+  is_unwrapped = quantity is :loudness and points.any(point => point.degrees.abs() > 360.0)
+  Curve { band, points, is_unwrapped }
 }
 
 // A spreadsheet puts quotes around a number that has a comma, and its row then begins as a comment
@@ -85,7 +92,7 @@ fn parse_point(row: Str, quantity: Quantity, line: Int) -> Point {
     fail Mistake { line, message: "a frequency must be above 0" }
   }
 
-  if quantity is :loudness { return Point { hz, decibels: value, degrees: wrap(degrees) } }
+  if quantity is :loudness { return Point { hz, decibels: value, degrees } }
 
   if value <= 0.0 {
     fail Mistake { line, message: "an impedance must be above 0" }
@@ -95,7 +102,7 @@ fn parse_point(row: Str, quantity: Quantity, line: Int) -> Point {
     fail Mistake { line, message: "a driver's impedance must have a phase within 90 degrees of 0" }
   }
 
-  Point { hz, decibels: 20.0 * value.log10(), degrees: wrap(degrees) }
+  Point { hz, decibels: 20.0 * value.log10(), degrees }
 }
 
 // Returns the same angle, between -180 and 180 degrees.
@@ -108,8 +115,9 @@ pub fn Curve.frequencies(self) -> List<F64> {
   @points.map(point => point.hz)
 }
 
-// Interpolates by pitch between the nearest measurements, turning the phase the shorter way round.
-// This is the only way to read a curve's values, and it never extrapolates.
+// Interpolates by pitch between the nearest measurements. An unwrapped phase goes as it was
+// written, and any other turns the shorter way round. This is the only way to read a curve's
+// values, and it never extrapolates.
 pub fn Curve.at(self, hz: F64) -> Complex {
   proved require @band.has(hz)
 
@@ -117,6 +125,12 @@ pub fn Curve.at(self, hz: F64) -> Complex {
   (below, above) = (@points[next - 1], @points[next])
   share = (hz / below.hz).ln() / (above.hz / below.hz).ln()
   decibels = below.decibels + share * (above.decibels - below.decibels)
-  degrees = below.degrees + share * wrap(above.degrees - below.degrees)
+  degrees = if @is_unwrapped {
+    below.degrees + share * (above.degrees - below.degrees)
+  } else {
+    start = wrap(below.degrees)
+    start + share * wrap(wrap(above.degrees) - start)
+  }
+
   Complex.polar(F64(10.0).pow(decibels / 20.0), degrees)
 }

@@ -170,6 +170,8 @@ test "absurd measurements give a report or a refusal, and no crash" with scenari
     (file, text, exit_code) = each(
       ("flat.frd", "50 1e308 0\n20000 -1e308 1e308", 1),
       ("flat.frd", "100 90 0\n100.00000000000002 90 0", 0),
+      ("flat.frd", "50 90 1e308\n20000 90 -1e308", 1),
+      ("flat.frd", "50 90 1e308\n60 90 -1e308\n70 90 0\n20000 90 0", 0),
       ("flat.zma", "20 1e-300 0\n20000 1e-300 0", 1),
       ("flat.zma", "20 8 90\n20000 8 90", 1),
       ("flat.zma", "1e-9 8 0\n1e12 8 0", 0),

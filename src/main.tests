@@ -300,3 +300,44 @@ test "drivers in step get the design for no phase at all, though one is unwrappe
     expect run_command("job") == expected
   })
 }
+
+const uneven_report: [u8] = embed "../test/uneven_ranges.out"
+
+test "impedance files may differ by a little, or outside the audible band" with scenarios {
+  with_two_way(() => {
+    write_file("job/woofer.zma", "5 8 0\n16000 8 0")
+    write_file("job/tweeter.zma", "25 8 0\n40000 8 0")
+    expect run_command("job") == CommandResult { stdout: uneven_report.utf8_lossy() }
+  })
+}
+
+const twin_woofers = """
+  amplifier 4 ohm
+  flatten 100 to 16000 Hz
+  driver upper upper.frd upper.zma
+  driver lower lower.frd lower.zma
+  driver tweeter tweeter.frd tweeter.zma
+  unprotected upper
+  unprotected lower
+  protect tweeter by 12 dB up to 600 Hz
+
+  layout twin-woofer
+    coil L1 amp w
+    capacitor C1 w ground
+    connect upper w ground
+    connect lower w ground
+    capacitor C2 amp t
+    coil L2 t ground
+    connect tweeter t ground
+  """
+
+const twin_report: [u8] = embed "../test/twin_woofers.out"
+
+test "two drivers may be unprotected, and every impedance file equally short" with scenarios {
+  with_two_way(() => {
+    write_file("job/job.txt", twin_woofers)
+    for name in ["upper", "lower"] { write_driver(name, 84, "200 16 0\n10000 16 0") }
+    write_file("job/tweeter.zma", "200 8 0\n10000 8 0")
+    expect run_command("job") == CommandResult { stdout: twin_report.utf8_lossy() }
+  })
+}

@@ -1,24 +1,7 @@
 # Notes
 
 ## Open questions
-- **What is "the measured range" when the files cover different ranges?** Impedance and bass depend
-  only on the impedance files, so they're judged wherever every driver's impedance was measured.
-  Flatness is judged only where every driver's loudness was measured too. One range for all three
-  would let a tweeter's short loudness sweep hide a dangerous dip in the bass.
-- **How little of the band to flatten is too little?** Any two frequencies will do. Loudness files
-  that share only 2000 to 2100 Hz give a design with a ripple of 0.00 dB, which says nothing of the
-  rest. The report gives the range. The alternative is a least width, such as an octave.
-- **Should a narrow peak count toward ripple?** One that lies between two of ripple's frequencies
-  shows in the distance that the sound "stays within", but doesn't affect the choice of parts. The
-  alternative is to average over every measured row, which would slow the search.
-- **Should a value that ties with its limit on paper always pass?** Two flat 7 ohm drivers in
-  parallel read 3.49 ohm, and are rejected for a limit of 3.5. The alternative is an allowance for
-  rounding, which loosens a safety limit by that much.
-- **How much bass is too much?** The spec gives no figure, so the job has to. It names a frequency,
-  and how many dB the voltage at the tweeter must be below the amplifier's at that frequency and at
-  every measured one below it.
-- **What if no bass was measured at all?** Then the tweeter's limit can't be judged, and the job is
-  refused. Passing it unjudged seemed worse.
+None.
 
 ## Rules that must always hold
 1. Every part on my shopping list is in stock, with enough for both speakers, even when one part is
@@ -34,11 +17,17 @@
 9. An unwrapped phase is followed as I wrote it.
 
 ## Other rules that a user would notice
+- The limits are judged where every driver's impedance was measured, and flatness where every
+  driver's loudness was too.
+- The job says how much bass is too much, and there's no default. It's refused if no bass was
+  measured: that is, if a `protect` line's frequency is below where the limits are judged.
 - Ripple is judged at 24 points an octave, evenly spaced in pitch. The distance that the sound "stays
-  within" also covers every measured frequency in the band, and 96 points an octave. Measurements
+  within" also covers every measured frequency in the band, and 96 points an octave. So a narrow
+  peak counts toward that distance, even if it doesn't affect the choice of parts. Measurements
   aren't smoothed.
 - If part of the band to flatten wasn't measured, that part is dropped and the report says so. If
-  none of it was, or just one frequency is left, the job is refused.
+  none of it was, or just one frequency is left, the job is refused. Any wider band may be
+  flattened.
 - Of several impedance files that are too short, the first in the job is named. How far it has to
   reach is rounded outward to 0.1 Hz, so that the figure is enough.
 - Between two measurements, decibels and phase are interpolated by pitch. An impedance's phase
@@ -47,8 +36,9 @@
   that start with `*`, `#`, `;` or `"` are comments, and titles above the first row are skipped. A
   row of numbers whose first is in quotes, as a spreadsheet saves `"1,000",8,0`, is refused.
 - An impedance whose phase is more than 90 degrees from 0 is refused, since no driver has one.
-- A calculated value that equals its limit passes. Nothing is allowed for rounding, so a value that
-  ties exactly on paper may be rejected. The report rounds the lowest impedance and bass cut down.
+- A calculated value that equals its limit passes. No safety limit gets an allowance for rounding, so
+  a value that ties exactly on paper may be rejected. The report rounds the lowest impedance and bass
+  cut down.
 - For a rejected layout, "the closest to safe" is the choice whose largest miss is the fewest dB, to
   within 0.01 dB. Its smaller misses may be avoidable.
 - Every `protect` line applies, even if a driver has several. A setting below a layout is refused.

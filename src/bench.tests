@@ -1,4 +1,3 @@
-import arrays
 import ./samples { bench_of, driver_of }
 
 const settings = "amplifier 4 ohm; flatten 50 to 30000 Hz; protect tweeter by 12 dB up to 400 Hz"
@@ -56,7 +55,7 @@ const ends = [900.0, 12500.0, 15800.0, 15874.0, 15874.1, 20000.0, 21000.0, 48000
 
 type Pick = Int where 0 <= it <= 7
 
-fn three_way_refusal(ranges: [Band; 3]) -> Text? {
+fn three_way_refusal(ranges: [Band]) -> Text? {
   text = "driver 0 - 0.zma; driver 1 - 1.zma; driver 2 - 2.zma; unprotected 0; unprotected 1; "
     + "amplifier 4 ohm; flatten 50 to 30000 Hz; protect 2 by 12 dB up to 400 Hz; "
     + "layout bare; connect 0 amp ground; connect 1 amp ground; connect 2 amp ground"
@@ -90,7 +89,7 @@ test "just the short impedance files are refused, until they reach as far as the
   lows: [Pick; 3],
   highs: [Pick; 3],
 ) {
-  var ranges = arrays.map([0, 1, 2], at => Band { low: starts[lows[at]], high: ends[highs[at]] })
+  var ranges = List.filled_by(3, at => Band { low: starts[lows[at]], high: ends[highs[at]] })
   for index in 0..3 {
     if not is_short(ranges[index], ranges) { continue }
     message = three_way_refusal(ranges) else "accepted"

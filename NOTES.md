@@ -6,15 +6,17 @@ None.
 ## Rules that must always hold
 1. Every part on my shopping list is in stock, with enough for both speakers, even when one part is
    used in several places.
-2. I'm never given a design whose impedance falls below my amplifier's limit.
-3. I'm never given a design that lets too much bass reach the tweeter.
+2. I'm never given a design that has a build whose impedance falls below my amplifier's limit.
+3. I'm never given a design that has a build that lets too much bass reach a protected driver.
 4. Nothing is judged at a frequency that I didn't measure.
 5. If I buy the printed parts and wire them as printed, I get the printed curves.
-6. I get the flattest safe design that was found, and I'm told whether every one was tried.
+6. I get the flattest safe design that was found, and I'm told whether every one was tried. Where
+   every choice was tried, no flatter choice passes, and a layout is rejected only if none does.
 7. Between 20 and 20000 Hz, the amplifier's limit is judged to within a third of an octave of both
    ends of every impedance file.
 8. No driver goes without a limit on its bass unless I said so by name.
 9. An unwrapped phase is followed as I wrote it.
+10. No two builds of my design differ by more than the report says, or than my `match` allows.
 
 ## Other rules that a user would notice
 - The limits are judged where every driver's impedance was measured, and flatness where every
@@ -46,6 +48,14 @@ None.
 - Both speakers get the same stock item for each part, so two ids with one each don't make a pair.
 - Every row of stock.csv has to be a part, so a row of empty cells is refused. No two columns may
   have the same title, even if they're ignored.
+- A tolerance is written in digits, with or without a point, and then `%`. So `5 %`, `+5%` and `1e1%`
+  are refused.
+- Of several layouts with more than 16 parts, the first in the job is named. Drivers aren't parts.
+- Gaps between builds that are within a billionth of a dB count as a tie, when the report picks the
+  frequency to name. `match` is compared with the largest gap, before any rounding.
+- A build whose sound cancels exactly breaks any `match`. With no `match` it doesn't reject the
+  choice, and "Worst builds" says which figures can't be calculated.
+- A tighter tolerance earns a choice nothing once it passes, even against one that's equally flat.
 - Layouts are alternatives, so each may use the whole stock. Ties keep the job's order.
 - A layout has to connect every driver once, and a node that no current can flow through is refused
   as a likely typo.

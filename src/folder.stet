@@ -6,13 +6,16 @@ import ./job { Job }
 import ./mistake { Mistake }
 import ./stock { Item }
 
-pub data Inputs { job: Job, bench: Bench, stock: List<Item> }
+pub data Inputs { job: Job, bench: Bench, stock: List<Item>, has_tolerances: Bool }
 
 // The message names the file.
 pub data BadInput { message: Text }
 
 const job_file = "job.txt"
 const stock_file = "stock.csv"
+
+// Each part that has a tolerance doubles the builds to judge.
+const max_parts_with_tolerances = 16
 
 pub fn load(folder: Path) -> Inputs {
   // The job, the stock and each driver's curves come from the files that should hold them.
@@ -24,7 +27,10 @@ pub fn load(folder: Path) -> Inputs {
 
   claim if succeeds {
     any read_file(_, name) returned text {
-      name == stock_file and stock.parse(text) returns items and identical(result.stock, items)
+      name == stock_file
+        and stock.parse(text) returns listed
+        and identical(result.stock, listed.items)
+        and result.has_tolerances == listed.has_tolerances
     }
   }
 
@@ -50,7 +56,8 @@ pub fn load(folder: Path) -> Inputs {
   job_text = read_file(folder, job_file)
   parsed = Job.parse(job_text) catch e { fail locate(job_file, e) }
   stock_text = read_file(folder, stock_file)
-  items = stock.parse(stock_text) catch e { fail locate(stock_file, e) }
+  listed = stock.parse(stock_text) catch e { fail locate(stock_file, e) }
+  check_tolerances(parsed, listed.has_tolerances) catch e { fail locate(job_file, e) }
   drivers = parsed.drivers.map(files => Driver {
     name: files.name,
     loudness: read_curve(folder, files.loudness, :loudness),
@@ -58,7 +65,24 @@ pub fn load(folder: Path) -> Inputs {
   })
 
   measured = Bench(parsed, drivers) catch e { fail locate(job_file, e) }
-  Inputs { job: parsed, bench: measured, stock: items }
+  Inputs {
+    job: parsed,
+    bench: measured,
+    stock: listed.items,
+    has_tolerances: listed.has_tolerances,
+  }
+}
+
+// What a job may ask depends on whether the stock list has tolerances.
+fn check_tolerances(job: Job, has_tolerances: Bool) {
+  for layout in job.layouts {
+    if has_tolerances and layout.parts.size > max_parts_with_tolerances {
+      fail Mistake {
+        message: "{layout.name} has {layout.parts.size} parts, and a layout can have at most "
+          + "{max_parts_with_tolerances} when {stock_file} has a tolerance column",
+      }
+    }
+  }
 }
 
 fn read_curve(folder: Path, name: Str, quantity: Quantity) -> Curve {

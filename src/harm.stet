@@ -9,7 +9,7 @@ import ./safety
 // load, and no protected driver gets more bass than it's allowed.
 pub spec fn is_harmless(inputs: Inputs, found: Design) -> Bool {
   opaque
-  Inputs { job, bench, stock } = inputs
+  Inputs { job, bench, stock, .. } = inputs
   circuit = design.circuit_of(stock, found.layout, found.choice)
   every driver in bench.drivers {
     every hz in driver.impedance.frequencies() {
@@ -39,7 +39,7 @@ proof fn sound_is_harmless(inputs: Inputs, layout: Layout, found: Design) {
   require inputs.bench.is_for(inputs.job), found.is_sound(inputs.bench, inputs.stock, layout)
   claim is_harmless(inputs, found)
 
-  Inputs { job, bench, stock } = inputs
+  Inputs { job, bench, stock, .. } = inputs
   circuit = design.circuit_of(stock, layout, found.choice)
   prove every limit in bench.limits {
     every driver in bench.drivers {

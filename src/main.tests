@@ -341,3 +341,49 @@ test "two drivers may be unprotected, and every impedance file equally short" wi
     expect run_command("job") == CommandResult { stdout: twin_report.utf8_lossy() }
   })
 }
+
+// The rows have an id, a value, a resistance, a count and a tolerance, with semicolons between
+// them.
+fn with_tolerances(job: Str, rows: Str, scene: fn()) {
+  with_job(() => {
+    write_file("job/job.txt", job)
+    write_file("job/stock.csv", "id,value,resistance,count,tolerance\n" + rows.replace("; ", "\n"))
+    write_file("job/woofer.frd", "20 90 0\n20000 90 0")
+    write_file("job/tweeter.frd", "20 90 0\n20000 90 0")
+    write_file("job/woofer.zma", "20 8 0\n170 6.5 0\n1000 8 0\n20000 9 0")
+    write_file("job/tweeter.zma", "20 8 0\n20000 8 0")
+    scene()
+  })
+}
+
+test "a tolerance with no percent sign is refused with its line" with scenarios {
+  with_tolerances(two_way, "L100,1 mH,0.2,4,5%; C50,5 uF,,4,0.05", () => {
+    expect run_command("job")
+      == refused("stock.csv:3: expected a tolerance from 0% to 50%, as in 2.5%")
+  })
+}
+
+test "the shopping list shows each tolerance as it's written" with scenarios {
+  with_tolerances(two_way, "L100,1 mH,0.2,4,2.50%; C50,5 uF,,4,0%", () => {
+    report = run_command("job").stdout
+    expect report.contains("1 mH 2.50% coil") and report.contains("5 uF 0% capacitor")
+  })
+}
+
+fn with_capacitor_bank(capacitors: Size) -> Text {
+  "{two_way}\nlayout capacitor-bank\ncoil L1 amp w\nconnect woofer w ground\nconnect tweeter t ground\n"
+    + List.filled_by(capacitors, index => "capacitor C{index} amp t").join("\n")
+}
+
+test "a layout of more than 16 parts is refused, but only with tolerances" with scenarios {
+  with_tolerances(with_capacitor_bank(16), "L100,1 mH,0.2,2,5%; C033,330 nF,,32,5%", () => {
+    expect run_command("job") == refused(
+      "job.txt: capacitor-bank has 17 parts, and a layout can have at most 16 when stock.csv has a tolerance column"
+    )
+    write_file("job/stock.csv", "id,value,resistance,count\nL100,1 mH,0.2,2\nC033,330 nF,,32")
+    expect run_command("job").exit_code == 0
+    write_file("job/job.txt", with_capacitor_bank(15))
+    write_file("job/stock.csv", "id,value,resistance,count,tolerance")
+    expect run_command("job").stdout.contains("capacitor-bank  rejected: each speaker needs")
+  })
+}

@@ -97,10 +97,16 @@ fn shopping_list(stock: [Item], found: Design) -> Text {
     }
 
     item = stock[purchase.item]
+    rating = if item.tolerance is some(tolerance) {
+      "{item.label} {tolerance.label}"
+    } else {
+      item.label
+    }
+
     rows.push([
       "{purchase.quantity}",
       item.id,
-      "{item.label} {item.component.kind.name}",
+      "{rating} {item.component.kind.name}",
       names.join(", "),
     ])
   }

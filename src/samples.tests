@@ -56,5 +56,5 @@ pub const second_order = "coil L1 amp w; capacitor C1 w ground; connect woofer w
 
 // The rows have an id, a value, a resistance and a count, with semicolons for line breaks.
 pub fn stock_of(rows: Str) -> List<Item> {
-  stock.parse("id,value,resistance,count\n" + rows.replace(";", "\n"))
+  stock.parse("id,value,resistance,count\n" + rows.replace(";", "\n")).items
 }

@@ -1,7 +1,7 @@
 import ./stock as stock_list
 
 fn shelf() -> List<Item> {
-  stock_list.parse("id,value,resistance,count\nA,1 uF,,3\nB,2 uF,,4\nC,3 uF,,1")
+  stock_list.parse("id,value,resistance,count\nA,1 uF,,3\nB,2 uF,,4\nC,3 uF,,1").items
 }
 
 test "a part that's used twice is bought four times" {

@@ -3,16 +3,31 @@ import csv
 import ./component { Component, Kind }
 import ./mistake { Mistake }
 
+// How far a part may be from its stated value, either way. `label` is as written, such as "2.5%".
+pub data Tolerance { label: Text, percent: F64 } where 0.0 <= percent <= 50.0
+
 // `label` is the value as the stock list spells it, such as "1.5 mH".
-pub data Item { id: Text, label: Text, component: Component, count: Size }
+pub data Item {
+  id: Text,
+  label: Text,
+  component: Component,
+  count: Size,
+  tolerance: Tolerance? = none,
+}
+
+// `has_tolerances` says whether the list has that column, even if it has no rows.
+pub data Stock { items: List<Item>, has_tolerances: Bool }
 
 data Row { id: Text, value: Text, resistance: F64?, count: Int }
 
 Row is csv.Csv
 
-pub fn parse(text: Str) -> List<Item> {
+// It isn't one of Row's fields, where an empty cell would look like a missing column.
+const tolerance_column = "tolerance"
+
+pub fn parse(text: Str) -> Stock {
   // So an item's count is all that there is of that id.
-  claim if succeeds { has_unique_ids(result) }
+  claim if succeeds { has_unique_ids(result.items) }
 
   read_rows(text) catch e {
     match e {
@@ -29,8 +44,8 @@ pub spec fn has_unique_ids(items: [Item]) -> Bool {
   }
 }
 
-fn read_rows(text: Str) -> List<Item> {
-  claim if succeeds { has_unique_ids(result) }
+fn read_rows(text: Str) -> Stock {
+  claim if succeeds { has_unique_ids(result.items) }
 
   var reader = csv.named_reader(text, ','), items = List<Item>(), ids = Set<Text>()
   reader.rename_columns(name => name.trim().lower_ascii())
@@ -45,13 +60,13 @@ fn read_rows(text: Str) -> List<Item> {
     }
 
     ids.add(row.id)
-    items.push(item_of(row, reader.line))
+    items.push(item_of(row, reader.get(tolerance_column), reader.line))
   }
 
-  items
+  Stock { items, has_tolerances: reader.names.has(tolerance_column) }
 }
 
-fn item_of(row: Row, line: Int) -> Item {
+fn item_of(row: Row, tolerance_cell: Str?, line: Int) -> Item {
   if row.id.is_empty() { fail Mistake { line, message: "a part needs an id" } }
   count = Size.of(row.count) else fail Mistake { line, message: "the count is out of range" }
   (kind, value) = parse_value(row.value)
@@ -70,7 +85,23 @@ fn item_of(row: Row, line: Int) -> Item {
     fail Mistake { line, message: "a resistor's ohms go in the value column alone" }
   }
 
-  Item { id: row.id, label: row.value, component: Component { kind, value, resistance }, count }
+  tolerance = tolerance_cell.map(cell => parse_tolerance(cell.trim(), line))
+  Item {
+    id: row.id,
+    label: row.value,
+    component: Component { kind, value, resistance },
+    count,
+    tolerance,
+  }
+}
+
+fn parse_tolerance(text: Str, line: Int) -> Tolerance {
+  digits = text.skip(0, number_characters)
+  if text[digits..] == "%" and text[..digits].to_float() is some(percent) and percent <= 50.0 {
+    return Tolerance { label: text, percent }
+  }
+
+  fail Mistake { line, message: "expected a tolerance from 0% to 50%, as in 2.5%" }
 }
 
 // Returns the kind of part that a unit measures, and its size in henries, farads or ohms.

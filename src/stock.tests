@@ -6,8 +6,9 @@ fn refusal(text: Str) -> Text {
 }
 
 test "reads each kind of part, and ignores columns that it doesn't need" {
-  items =
-    parse("ID, Value, Resistance, Count, Shelf\nA, 2 mH, 0.4, 6, top\nB,4µF,,0,\nC,3.3 ohm,,3,")
+  items = parse(
+    "ID, Value, Resistance, Count, Shelf\nA, 2 mH, 0.4, 6, top\nB,4µF,,0,\nC,3.3 ohm,,3,"
+  ).items
   expect items == [
     Item {
       id: "A",
@@ -52,4 +53,23 @@ test "refuses a table that's malformed" {
   expect refusal(header + "A,1 uF,2") == "2: a row has a different number of cells than the header"
   expect refusal("id,value,resistance\nA,1 uF,2")
     == "0: count: there's no column with this name, on line 2"
+}
+
+const tolerance_header = "id,value,resistance,count, Tolerance\n"
+
+test "a tolerance is kept as it's written" {
+  (label, percent) = each(("0%", 0.0), ("2.50%", 2.5), ("50%", 50.0))
+  expect parse("{tolerance_header}A,1 uF,,2, {label} ").items[0].tolerance
+    == Tolerance { label, percent }
+}
+
+test "the column counts even if there are no rows" {
+  expect parse(tolerance_header).has_tolerances and not parse(header).has_tolerances
+}
+
+test "with the column, every row needs a tolerance, even if none of it is in stock" {
+  cell =
+    each("", "0.05", "5", "%", "50.1%", "-1%", "-0%", "+5%", "5 %", "5%%", "1e1%", "nan%", "1.2.3%")
+  expect refusal("{tolerance_header}A,1 uF,,2,5%\nB,1 uF,,0,{cell}")
+    == "3: expected a tolerance from 0% to 50%, as in 2.5%"
 }

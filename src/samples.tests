@@ -58,3 +58,8 @@ pub const second_order = "coil L1 amp w; capacitor C1 w ground; connect woofer w
 pub fn stock_of(rows: Str) -> List<Item> {
   stock.parse("id,value,resistance,count\n" + rows.replace(";", "\n")).items
 }
+
+// The same, with a tolerance at the end of each row.
+pub fn stock_with_tolerances(rows: Str) -> List<Item> {
+  stock.parse("id,value,resistance,count,tolerance\n" + rows.replace(";", "\n")).items
+}

@@ -1,0 +1,59 @@
+// A layout's chosen parts, and the builds that their tolerances allow.
+import ./circuit { Circuit }
+import ./component { Component }
+import ./layout { Layout }
+import ./stock { Item }
+
+// Where a part's value lies in its tolerance.
+pub type Shift = stated | bottom | top
+
+// A shift for each of a layout's parts.
+pub type Build = List<Shift>
+
+pub data Part { stated: Component, percent: F64 }
+
+pub fn Part.varies(self) -> Bool { @percent > 0.0 }
+
+fn Part.at(self, shift: Shift) -> Component {
+  match shift {
+    :stated => @stated
+    :bottom => Component { ..@stated, value: @stated.value * (1.0 - @percent / 100.0) }
+    :top => Component { ..@stated, value: @stated.value * (1.0 + @percent / 100.0) }
+  }
+}
+
+pub type Kit { pub readonly layout: read Layout, pub readonly parts: List<Part> }
+
+// `picks` has a position in the stock list for each of the layout's parts.
+pub fn Kit.new(stock: [Item], layout: Layout, picks: [Size]) -> Kit {
+  parts = picks.map(pick => Part {
+    stated: stock[pick].component,
+    percent: stock[pick].tolerance?.percent else 0.0,
+  })
+
+  Kit { layout, parts }
+}
+
+pub fn Kit.stated(self) -> Build { List.filled(@parts.size, Shift.stated) }
+
+// The stated build, and then every combination of bottoms and tops. A part that doesn't vary stays
+// as stated, so no build is listed twice.
+pub fn Kit.builds(self) -> List<Build> {
+  var corners: List<Build> = [[]]
+  for part in @parts {
+    corners = if part.varies() {
+      extended(corners, :bottom) + extended(corners, :top)
+    } else {
+      extended(corners, :stated)
+    }
+  }
+
+  stated = @stated()
+  [stated].list() + corners.filter(corner => corner != stated)
+}
+
+fn extended(builds: [Build], shift: Shift) -> List<Build> { builds.map(build => build + [shift]) }
+
+pub fn Kit.circuit(self, build: [Shift]) -> Circuit {
+  Circuit(@layout, List.filled_by(@parts.size, index => @parts[index].at(build[index])))
+}

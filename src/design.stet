@@ -1,9 +1,11 @@
 // The one gate between the search and the technician. Only `judge` can make a Design.
 import ./bench { Bench }
 import ./circuit { Circuit }
+import ./fault { Fault }
+import ./kit { Kit }
 import ./layout { Layout }
 import ./response { Flatness }
-import ./safety { Finding }
+import ./safety { Inspection }
 import ./shopping { Purchase }
 import ./stock { Item }
 
@@ -14,17 +16,20 @@ pub type Design {
   pub readonly layout: Layout,
   pub readonly choice: Choice,
   pub readonly purchases: List<Purchase>,
-  pub readonly findings: List<Finding>,
+  pub readonly inspections: List<Inspection>,
   pub readonly flatness: Flatness,
 }
-  claim every finding in @findings { finding.lowest.value >= finding.limit.least }
+  claim every inspection in @inspections {
+    inspection.stated.lowest.value >= inspection.stated.limit.least
+      and inspection.worst.lowest.value >= inspection.worst.limit.least
+  }
   claim @flatness.ripple.is_finite() and @flatness.worst.is_finite()
 
 pub type Verdict =
   | approved(Design)
   | out_of_stock
-  | unsafe(List<Finding>)  // These are the limits that it breaks.
-  | incalculable           // Somewhere, its sound cancels exactly or is too extreme for a float.
+  | unsafe(List<Fault>)  // These are the limits that it breaks.
+  | incalculable         // Somewhere, its sound cancels exactly or is too extreme for a float.
 
 pub fn judge(bench: Bench, stock: [Item], layout: Layout, choice: Choice) -> Verdict {
   require fits(stock, layout, choice)
@@ -35,8 +40,10 @@ pub fn judge(bench: Bench, stock: [Item], layout: Layout, choice: Choice) -> Ver
 
   // The report has a line for each finding, so no limit goes unreported.
   claim if result is :approved(design) {
-    design.findings.size == bench.limits.size
-      and every index, limit in bench.limits { identical(design.findings[index].limit, limit) }
+    design.inspections.size == bench.limits.size and every index, limit in bench.limits {
+      identical(design.inspections[index].stated.limit, limit)
+        and identical(design.inspections[index].worst.limit, limit)
+    }
   }
 
   claim (result is :out_of_stock) == (shopping.purchases(stock, choice.picks) is none)
@@ -44,18 +51,19 @@ pub fn judge(bench: Bench, stock: [Item], layout: Layout, choice: Choice) -> Ver
   // It's only called unsafe for breaking a limit at a frequency that was measured.
   claim if result is :unsafe(faults) {
     faults.size > 0
-      and every fault in faults { not fault.is_met() and bench.electrical.has(fault.lowest.hz) }
+      and every fault in faults { fault.is_real() and bench.electrical.has(fault.hz()) }
   }
 
   purchases = shopping.purchases(stock, choice.picks) else return :out_of_stock
-  circuit = circuit_of(stock, layout, choice)
-  findings = bench.limits.map(limit => safety.inspect(bench, circuit, limit))
-  faults = findings.filter(finding => not finding.is_met())
+  kit = Kit(stock, layout, choice.picks)
+  builds = kit.builds()
+  inspections = bench.limits.map(limit => safety.inspect_builds(bench, kit, builds, limit))
+  faults = fault.list(inspections)
   if not faults.is_empty() { return :unsafe(faults) }
 
-  flatness = response.flatness(bench, circuit, choice.reversed)
+  flatness = response.flatness(bench, circuit_of(stock, layout, choice), choice.reversed)
   if not (flatness.ripple.is_finite() and flatness.worst.is_finite()) { return :incalculable }
-  :approved(Design { layout, choice, purchases, findings, flatness })
+  :approved(Design { layout, choice, purchases, inspections, flatness })
 }
 
 // Whether this is a design for this layout that the stock can supply twice, that meets every one of

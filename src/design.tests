@@ -1,5 +1,5 @@
 import ./bench { Subject }
-import ./samples { bench_of, first_order, layout_of, stock_of }
+import ./samples { bench_of, first_order, layout_of, stock_of, stock_with_tolerances }
 
 fn verdict(least_ohms: F64, coil: Size, capacitor: Size) -> Verdict {
   bench = bench_of(
@@ -14,13 +14,15 @@ fn verdict(least_ohms: F64, coil: Size, capacitor: Size) -> Verdict {
 
 fn broken(verdict: Verdict) -> List<Subject> {
   :unsafe(faults) = verdict else return []
-  faults.map(fault => fault.limit.subject)
+  faults.map(fault => match fault {
+    :breach(finding, _) => finding.limit.subject
+  })
 }
 
 test "a safe design is approved, with its shopping list" {
   :approved(design) = verdict(7.9, 0, 1) else panic("it should be approved")
   expect design.purchases == [Purchase { item: 0, quantity: 2 }, Purchase { item: 1, quantity: 2 }]
-  expect design.findings.size == 2 and design.flatness.ripple < 0.02
+  expect design.inspections.size == 2 and design.flatness.ripple < 0.02
 }
 
 test "each broken limit is named" {
@@ -45,4 +47,15 @@ test "a safe design whose sound cancels exactly isn't approved" {
     is :approved(_)
   expect judge(bench, stock, layout, Choice { picks: [0], reversed: [false, true] })
     is :incalculable
+}
+
+test "a choice is unsafe if any one of its builds is" {
+  bench =
+    bench_of("amplifier 7.9 ohm; flatten 100 to 10000 Hz; protect tweeter by 14 dB up to 400 Hz")
+  stock = stock_with_tolerances("L,0.64 mH,0.01,2,0%; measured,10 uF,,2,0%; loose,10 uF,,2,10%")
+  layout = layout_of(first_order)
+  expect judge(bench, stock, layout, Choice { picks: [0, 1], reversed: [false, false] })
+    is :approved(_)
+  expect broken(judge(bench, stock, layout, Choice { picks: [0, 2], reversed: [false, false] }))
+    == [:load, :cut(1)]
 }

@@ -4,6 +4,7 @@ import unicode { Align }
 import ./bench { Bench }
 import ./curves
 import ./design { Design, Verdict }
+import ./fault { Fault }
 import ./folder { Inputs }
 import ./safety { Finding }
 import ./search { Entry, Outcome }
@@ -16,6 +17,7 @@ pub fn text(inputs: Inputs, ranking: [Entry]) -> Text {
     sections.push(shopping_list(inputs.stock, best))
     sections.push(wiring(inputs, best))
     sections.push(results(inputs.bench, best))
+    if inputs.has_tolerances { sections.push(worst_builds(inputs.bench, best)) }
     sections.append(response_curves(inputs, best))
   }
 
@@ -70,9 +72,15 @@ fn verdict_lines(bench: Bench, verdict: Verdict, method: Str) -> List<Text> {
   match verdict {
     :approved(found) => ["ripple {found.flatness.ripple.to_fixed(2)} dB ({method})"]
     :unsafe(faults) => ["rejected ({method}). The closest to safe:"]
-      + faults.map(fault => "  {describe(bench, fault)}")
+      + faults.map(fault => "  {describe_fault(bench, fault)}")
     :incalculable => ["rejected ({method}): the sound cancels out, or is too extreme to calculate"]
     :out_of_stock => panic("the search only proposes what's in stock")
+  }
+}
+
+fn describe_fault(bench: Bench, fault: Fault) -> Text {
+  match fault {
+    :breach(finding, _) => describe(bench, finding)
   }
 }
 
@@ -149,8 +157,13 @@ fn results(bench: Bench, found: Design) -> Text {
     "sound stays within {flatness.worst.to_fixed(2)} dB of {flatness.center.to_fixed(1)} dB, "
       + "with a ripple of {flatness.ripple.to_fixed(2)} dB",
   ]
-  for finding in found.findings { lines.push(describe(bench, finding)) }
+  for inspection in found.inspections { lines.push(describe(bench, inspection.stated)) }
   section("Result", lines.map(line => [line].list()))
+}
+
+fn worst_builds(bench: Bench, found: Design) -> Text {
+  lines = found.inspections.map(inspection => describe(bench, inspection.worst))
+  section("Worst builds", lines.map(line => [line].list()))
 }
 
 fn response_curves(inputs: Inputs, found: Design) -> List<Text> {

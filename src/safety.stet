@@ -1,7 +1,10 @@
 // Finds where a crossover comes closest to harming the amplifier or a driver.
+import parallel
 import ./band { Band }
 import ./bench { Bench, Limit, Subject }
 import ./circuit { Circuit }
+import ./complex { Complex }
+import ./kit { Build, Kit }
 
 pub data Reading { hz: F64, value: F64 }
 
@@ -22,15 +25,47 @@ pub fn value_of(subject: Subject, solved: Circuit) -> F64 {
   }
 }
 
+// One limit's findings, for the stated values and for the build that comes closest to harm.
+pub data Inspection { stated: Finding, worst: Finding, worst_build: Build }
+
+// The first of the builds is the stated one.
+pub fn inspect_builds(bench: Bench, kit: Kit, builds: [Build], limit: Limit) -> Inspection {
+  proved require bench.electrical.covers(limit.band)
+
+  route = route_of(bench, limit.band)
+  lowest =
+    parallel.map(builds, build => inspect_along(bench, kit.circuit(build), limit, route).lowest)
+  worst = lowest_of(lowest)
+  Inspection {
+    stated: Finding { limit, lowest: lowest[0] },
+    worst: Finding { limit, lowest: lowest[worst] },
+    worst_build: builds[worst],
+  }
+}
+
+// A checkpoint, with the drivers' admittances there, which are the same for every build.
+data Stop { hz: F64, loads: List<Complex> }
+
+fn route_of(bench: Bench, band: Band) -> List<Stop> {
+  proved require bench.electrical.covers(band)
+
+  checkpoints(bench, band).map(hz => Stop { hz, loads: bench.loads(hz) })
+}
+
 // Looks for the lowest value in the limit's band: at each checkpoint, and then between them, since
 // a sharp resonance can be far deeper than the checkpoints beside it.
-pub fn inspect(bench: Bench, circuit: Circuit, limit: Limit) -> Finding {
+fn inspect_along(bench: Bench, circuit: Circuit, limit: Limit, route: List<Stop>) -> Finding {
   proved require bench.electrical.covers(limit.band)
+  proved require identical(route, route_of(bench, limit.band))
 
   claim identical(result.limit, limit) and limit.band.has(result.lowest.hz)
   claim if result.is_met() { meets(bench, circuit, limit) }
 
-  readings = read_all(bench, circuit, limit, checkpoints(bench, limit.band))
+  readings = route.map(stop => Reading {
+    hz: stop.hz,
+    value: measure_with(circuit, limit.subject, stop.hz, stop.loads),
+  })
+
   var lowest = readings[lowest_of(readings)]
   for index in 0..readings.size {
     if not is_dip(readings, index) { continue }
@@ -80,8 +115,12 @@ pub fn checkpoints(bench: Bench, band: Band) -> List<F64> {
 pub fn measure(bench: Bench, circuit: Circuit, subject: Subject, hz: F64) -> F64 {
   proved require bench.electrical.has(hz)
 
+  measure_with(circuit, subject, hz, bench.loads(hz))
+}
+
+fn measure_with(circuit: Circuit, subject: Subject, hz: F64, loads: [Complex]) -> F64 {
   var solved = copy circuit
-  solved.solve(hz, bench.loads(hz))
+  solved.solve(hz, loads)
   value_of(subject, solved)
 }
 

@@ -3,6 +3,10 @@ import ./samples { bench_of, capacitor, coil, driver_of, first_order, layout_of,
 
 const settings = "amplifier 4 ohm; flatten 100 to 10000 Hz; protect tweeter by 12 dB up to 400 Hz"
 
+fn inspect(bench: Bench, circuit: Circuit, limit: Limit) -> Finding {
+  inspect_along(bench, circuit, limit, route_of(bench, limit.band))
+}
+
 test "the bass at the tweeter is the textbook's for one capacitor" {
   bench = bench_of(settings)
   layout = layout_of(first_order)

@@ -1,9 +1,12 @@
-// Scores choices quickly, for the search. It looks at fewer frequencies than `design.judge`, which
-// has the last word on safety.
+// Scores choices quickly, for the search. It looks at fewer frequencies and builds than
+// `design.judge`, which has the last word on safety.
 import random
 import ./bench { Bench, Limit }
+import ./circuit { Circuit }
 import ./complex { Complex }
 import ./design { Choice }
+import ./fault { Fault }
+import ./kit { Build, Kit }
 import ./layout { Layout }
 import ./response { Deviation }
 import ./safety
@@ -17,6 +20,11 @@ pub Score is Ordered
 
 pub const worst = Score { shortfall: F64.infinity(), squares: F64.infinity() }
 
+// A score that can't be calculated beats nothing.
+fn Score.beats(self, bar: Score) -> Bool {
+  not @shortfall.is_nan() and @squares.is_finite() and self < bar
+}
+
 // The drivers at one frequency. It has `sounds` only if it counts toward flatness.
 data Probe { hz: F64, loads: List<Complex>, sounds: List<Complex>? = none }
 
@@ -25,6 +33,8 @@ pub type Scout {
   pub readonly stock: [Item],
   pub readonly layout: read Layout,
   probes: List<Probe>,
+  // Builds, besides the stated one, that broke an earlier choice's limits.
+  culprits: List<Build> = [],
 }
 
 pub fn Scout.new(bench: Bench, stock: [Item], layout: Layout) -> Scout {
@@ -44,7 +54,7 @@ pub fn Scout.new(bench: Bench, stock: [Item], layout: Layout) -> Scout {
 }
 
 // Checks the limits at this frequency too, from now on. Returns false if it already did.
-pub fn Scout.watch(edit self, hz: F64) -> Bool {
+fn Scout.watch(edit self, hz: F64) -> Bool {
   proved require @bench.electrical.has(hz)
 
   if @probes.any(probe => probe.hz == hz) { return false }
@@ -52,28 +62,68 @@ pub fn Scout.watch(edit self, hz: F64) -> Bool {
   true
 }
 
+// Looks for this fault in every choice from now on. Returns false if it already did.
+pub fn Scout.learn(edit self, fault: Fault) -> Bool {
+  proved require @bench.electrical.has(fault.hz())
+
+  known = @culprits.size
+  for build in fault.builds() {
+    if build.any(shift => shift is not :stated) { @culprits.push_unique(build) }
+  }
+
+  @watch(fault.hz()) or @culprits.size > known
+}
+
 // Returns the choice's score if it's below `bar`. Both parts of a score only grow from probe to
 // probe, so this can stop as soon as it reaches the bar.
 pub fn Scout.score_below(self, choice: Choice, bar: Score) -> Score? {
+  start = Score { shortfall: 0.0, squares: 0.0 }
+  @add_other_builds(try @add_stated_build(start, choice, bar), choice, bar)
+}
+
+fn Scout.add_stated_build(self, start: Score, choice: Choice, bar: Score) -> Score? {
   var circuit = design.circuit_of(@stock, @layout, choice)
-  var deviation = Deviation(@bench.level), score = Score { shortfall: 0.0, squares: 0.0 }
+  var deviation = Deviation(@bench.level), score = start
   for probe in @probes {
     circuit.solve(probe.hz, probe.loads)
-    for limit in @bench.limits {
-      if not limit.band.has(probe.hz) { continue }
-      score.shortfall =
-        max(score.shortfall, shortfall(limit, safety.value_of(limit.subject, circuit)))
-    }
-
+    score.shortfall = max(score.shortfall, @largest_shortfall(circuit, probe.hz))
     if probe.sounds is some(sounds) {
       deviation.add(response.summed_level(circuit, sounds, choice.reversed))
       score.squares = deviation.squares
     }
 
-    if score.shortfall.is_nan() or not score.squares.is_finite() or score >= bar { return none }
+    if not score.beats(bar) { return none }
   }
 
   score
+}
+
+fn Scout.add_other_builds(self, start: Score, choice: Choice, bar: Score) -> Score? {
+  if @culprits.is_empty() { return start }
+
+  kit = Kit(@stock, @layout, choice.picks)
+  var circuits = @culprits.map(build => kit.circuit(build)), score = start
+  for probe in @probes {
+    for edit circuit in circuits {
+      circuit.solve(probe.hz, probe.loads)
+      score.shortfall = max(score.shortfall, @largest_shortfall(circuit, probe.hz))
+    }
+
+    if not score.beats(bar) { return none }
+  }
+
+  score
+}
+
+// `hz` is the frequency that the circuit was last solved for.
+fn Scout.largest_shortfall(self, solved: Circuit, hz: F64) -> F64 {
+  var largest = 0.0
+  for limit in @bench.limits {
+    if not limit.band.has(hz) { continue }
+    largest = max(largest, shortfall(limit, safety.value_of(limit.subject, solved)))
+  }
+
+  largest
 }
 
 // Each choice has its dips at slightly different frequencies, so without this allowance a rejected

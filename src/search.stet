@@ -4,8 +4,8 @@ import parallel
 import ./bench { Bench }
 import ./design { Choice, Design, Verdict }
 import ./evolve
+import ./fault { Fault }
 import ./layout { Layout }
-import ./safety { Finding }
 import ./scout { Scout }
 import ./shelf { Shelf, Shortage }
 import ./stock { Item }
@@ -124,14 +124,17 @@ fn standing(verdict: Verdict) -> (Int, F64) {
 }
 
 // In dB.
-fn largest_miss(faults: [Finding]) -> F64 {
-  faults.map(fault => scout.shortfall(fault.limit, fault.lowest.value)).max()
-    else panic("an unsafe verdict has a fault")
+fn largest_miss(faults: [Fault]) -> F64 {
+  misses = faults.map(fault => match fault {
+    :breach(finding, _) => scout.shortfall(finding.limit, finding.lowest.value)
+  })
+
+  misses.max() else panic("an unsafe verdict has a fault")
 }
 
 // Has a proposal judged. If the scout took it for safer than it is, the scout learns the frequency
-// that it missed, and there's another proposal. This ends, since there are only so many choices,
-// and the same choice always breaks a limit at the same frequency.
+// and the build that it missed, and there's another proposal. This ends, since there are only so
+// many choices, and the same choice always has the same faults.
 fn settle(take watcher: Scout, propose: fn(Scout) -> Choice?) -> Verdict {
   claim if result is :approved(found) {
     found.is_sound((old watcher).bench, (old watcher).stock, (old watcher).layout)
@@ -145,7 +148,7 @@ fn settle(take watcher: Scout, propose: fn(Scout) -> Choice?) -> Verdict {
 
     var has_learned = false
     for fault in faults {
-      if watcher.watch(fault.lowest.hz) { has_learned = true }
+      if watcher.learn(fault) { has_learned = true }
     }
 
     if not has_learned { return verdict }

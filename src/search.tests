@@ -1,6 +1,8 @@
 import ./job { Job }
-import ./safety { Reading }
-import ./samples { bench_of, driver_of, first_order, layout_of, second_order, stock_of }
+import ./safety { Finding, Reading }
+import ./samples {
+  bench_of, driver_of, first_order, layout_of, second_order, stock_of, stock_with_tolerances,
+}
 
 const settings = "amplifier 4 ohm; flatten 200 to 10000 Hz; protect tweeter by 12 dB up to 400 Hz"
 
@@ -47,7 +49,8 @@ test "a narrow dip counts when the closest to safe is chosen" {
   woofer = driver_of("woofer", "20 90 0; 20000 90 0", "20 8 0; 51 8 0; 52 2 0; 53 8 0; 20000 8 0")
   bench = bench_of(settings, woofer: woofer)
   budget = each(Budget.for_effort(1), heuristic_only)
-  expect best_design(bench, stock, layout_of(first_order), budget) is :judged(:unsafe([fault]), _)
+  expect best_design(bench, stock, layout_of(first_order), budget)
+      is :judged(:unsafe([:breach(fault, _)]), _)
     and fault.limit.subject == :cut(1)
 }
 
@@ -243,7 +246,7 @@ test "the heuristic search copes with a stock that's only just enough" {
 test "the heuristic search reports its closest miss" {
   bench = bench_of(settings.replace("4 ohm", "50 ohm"))
   expect best_design(bench, graded_stock(4), layout_of(second_order), heuristic_only)
-      is :judged(:unsafe([fault]), :heuristic)
+      is :judged(:unsafe([:breach(fault, _)]), :heuristic)
     and fault.lowest.value.is_near(8.1, 0.1)
 }
 
@@ -279,7 +282,7 @@ test "of two rejected runs, the one whose largest miss is smaller stands better"
     ((ohms, cut)) => [
       Finding { limit: bench.limits[0], lowest: Reading { hz: 100.0, value: ohms } },
       Finding { limit: bench.limits[1], lowest: Reading { hz: 100.0, value: cut } },
-    ].list()
+    ].map(finding => Fault.breach(finding, []))
   )
 
   // The first misses by 6 dB and 1 dB, and the second by 0.2 dB and 7 dB.
@@ -291,4 +294,17 @@ test "a layout with more choices than an Int can count isn't tried in full" {
   parts = List.filled_by(64, index => "resistor R{index} amp ground").join(";")
   stock = stock_of("L,1 mH,0.1,2; C,5 uF,,2; R,8 ohm,,200; S,9 ohm,,200")
   expect not has_at_most(Shelf(stock, layout_of("{first_order}; {parts}")), Int.max_value())
+}
+
+test "the flattest choice gives way when one build is unsafe at one narrow spot" {
+  woofer =
+    driver_of("woofer", "20 90 0; 20000 90 0", "20 8 0; 50.01 8 0; 50.02 2 0; 50.03 8 0; 20000 8 0")
+  bench = bench_of("{settings}; level 90 dB", woofer)
+  layout = layout_of("resistor R1 amp pad; {first_order.replace("amp", "pad")}")
+  (tolerance, pad) = each(("1%", "least"), ("10%", "more"))
+  stock = stock_with_tolerances(
+    "L,0.64 mH,0.01,2,5%; C,10 uF,,2,5%; least,2.1 ohm,,2,{tolerance}; more,3 ohm,,2,10%; most,4 ohm,,2,0%"
+  )
+  budget = each(Budget.for_effort(1), heuristic_only)
+  expect ids(best_design(bench, stock, layout, budget).approved(), stock) == "{pad} L C"
 }

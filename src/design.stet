@@ -7,6 +7,7 @@ import ./layout { Layout }
 import ./response { Flatness }
 import ./safety { Inspection }
 import ./shopping { Purchase }
+import ./spread { Difference }
 import ./stock { Item }
 
 // A position in the stock list for each of a layout's parts, and a polarity for each driver.
@@ -17,7 +18,9 @@ pub type Design {
   pub readonly choice: Choice,
   pub readonly purchases: List<Purchase>,
   pub readonly inspections: List<Inspection>,
-  pub readonly flatness: Flatness,
+  pub readonly flatness: Flatness,  // At the stated values.
+  pub readonly worst_ripple: F64,
+  pub readonly difference: Difference,
 }
   claim every inspection in @inspections {
     inspection.stated.lowest.value >= inspection.stated.limit.least
@@ -63,7 +66,10 @@ pub fn judge(bench: Bench, stock: [Item], layout: Layout, choice: Choice) -> Ver
 
   flatness = response.flatness(bench, circuit_of(stock, layout, choice), choice.reversed)
   if not (flatness.ripple.is_finite() and flatness.worst.is_finite()) { return :incalculable }
-  :approved(Design { layout, choice, purchases, inspections, flatness })
+
+  worst_ripple = spread.worst_ripple(bench, kit, builds, choice.reversed)
+  difference = spread.difference(bench, kit, builds, choice.reversed)
+  :approved(Design { layout, choice, purchases, inspections, flatness, worst_ripple, difference })
 }
 
 // Whether this is a design for this layout that the stock can supply twice, that meets every one of

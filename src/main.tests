@@ -387,3 +387,25 @@ test "a layout of more than 16 parts is refused, but only with tolerances" with 
     expect run_command("job").stdout.contains("capacitor-bank  rejected: each speaker needs")
   })
 }
+
+const loose_report: [u8] = embed "../test/loose_parts.out"
+const measured_report: [u8] = embed "../test/measured_parts.out"
+
+test "loose parts get another design than measured ones, which is safe in every build"
+    with scenarios {
+  rows = "L100,1 mH,0.2,4,5%; L128,1.28 mH,0.2,4,5%; C39,3.9 uF,,4,10%; C50,5 uF,0.1,4,10%"
+  job = two_way.replace("by 12 dB", "by 23 dB")
+  (stock, report) =
+    each(("{rows}", loose_report), (rows.replace("5%", "0%").replace("10%", "0%"), measured_report))
+  with_tolerances(job, stock, () => {
+    expect run_command("job") == CommandResult { stdout: report.utf8_lossy() }
+  })
+}
+
+const shared_ids_report: [u8] = embed "../test/shared_ids.out"
+
+test "the worst builds include those where two parts of one id go opposite ways" with scenarios {
+  with_tolerances(two_way, "L090,0.9 mH,0.2,4,5%; C100,10 uF,0.1,4,10%", () => {
+    expect run_command("job") == CommandResult { stdout: shared_ids_report.utf8_lossy() }
+  })
+}

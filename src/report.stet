@@ -8,6 +8,7 @@ import ./fault { Fault }
 import ./folder { Inputs }
 import ./safety { Finding }
 import ./search { Entry, Outcome }
+import ./spread { Difference }
 import ./stock { Item }
 
 // `ranking` has the best layout first.
@@ -96,6 +97,13 @@ fn describe(bench: Bench, finding: Finding) -> Text {
   }
 }
 
+fn describe_difference(difference: Difference) -> Text {
+  // Rounding up keeps any two builds from differing by more than this says.
+  decibels = (difference.widest.decibels * 100.0).ceil() / 100.0
+  amount = if decibels.is_finite() { "{decibels.to_fixed(2)} dB" } else { "too much to calculate" }
+  "speakers differ by {amount} at {difference.hz.round_to(1)} Hz"
+}
+
 fn shopping_list(stock: [Item], found: Design) -> Text {
   var rows: List<List<Text>> = [["Buy", "Stock id", "Part", "For"]]
   for purchase in found.purchases {
@@ -162,7 +170,15 @@ fn results(bench: Bench, found: Design) -> Text {
 }
 
 fn worst_builds(bench: Bench, found: Design) -> Text {
-  lines = found.inspections.map(inspection => describe(bench, inspection.worst))
+  ripple = if found.worst_ripple.is_finite() {
+    "ripple reaches {found.worst_ripple.to_fixed(2)} dB"
+  } else {
+    "ripple is too extreme to calculate"
+  }
+
+  var lines: List<Text> = [ripple]
+  for inspection in found.inspections { lines.push(describe(bench, inspection.worst)) }
+  lines.push(describe_difference(found.difference))
   section("Worst builds", lines.map(line => [line].list()))
 }
 

@@ -1,4 +1,5 @@
-import ./samples { bench_of, first_order, layout_of, second_order, stock_of }
+import ./design { Choice }
+import ./samples { bench_of, first_order, layout_of, second_order, stock_of, stock_with_tolerances }
 import ./search { Budget }
 
 const settings = "amplifier 4 ohm; flatten 200 to 10000 Hz; protect tweeter by 12 dB up to 400 Hz"
@@ -33,4 +34,20 @@ test "a search that can calculate nothing is rejected, and prints no figure" {
     "  the circuit is too extreme to calculate at 20 Hz",
     "  the circuit is too extreme to calculate at 20 Hz",
   ]
+}
+
+test "a build whose sound cancels exactly gets no figure" {
+  bench = bench_of(settings.replace("12 dB", "1 dB"))
+  stock = stock_with_tolerances("A,8 ohm,,2,50%; B,12 ohm,,2,0%")
+  layout = layout_of(
+    "resistor R1 amp w; connect woofer w ground; resistor R2 amp t; connect tweeter t ground"
+  )
+  :approved(found) = design.judge(bench, stock, layout, Choice {
+    picks: [0, 1],
+    reversed: [false, true],
+  }) else panic("it breaks no limit")
+
+  lines = worst_builds(bench, found)
+  expect lines.contains("  ripple is too extreme to calculate\n")
+  expect lines.contains("  speakers differ by too much to calculate at 200 Hz\n")
 }

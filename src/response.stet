@@ -42,6 +42,8 @@ pub fn Deviation.add(edit self, level: F64) {
   @squares += offset * (level - @center)
 }
 
+pub fn Deviation.ripple(self) -> F64 { (@squares / F64(@count)).sqrt() }
+
 // All in dB. `ripple` is the root mean square distance from `center`, and `worst` is the greatest.
 pub data Flatness { center: F64, ripple: F64, worst: F64 }
 
@@ -64,7 +66,7 @@ pub fn flatness(bench: Bench, circuit: Circuit, reversed: [Bool]) -> Flatness {
     .map(hz => (point_at(bench, circuit, reversed, hz).sum - center).abs())
   Flatness {
     center,
-    ripple: (deviation.squares / F64(levels.size)).sqrt(),
+    ripple: deviation.ripple(),
     worst: distances.max() else panic("a band has at least one frequency"),
   }
 }

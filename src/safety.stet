@@ -15,7 +15,7 @@ pub fn Finding.is_met(self) -> Bool { @lowest.value >= @limit.least }
 
 const sweep_per_octave = 96.0
 const narrowest_dip_in_octaves = 1e-6
-const rounding_error = 1e-9
+pub const rounding_error = 1e-9
 
 // The subject's value, at the frequency that the circuit was last solved for.
 pub fn value_of(subject: Subject, solved: Circuit) -> F64 {

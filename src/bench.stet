@@ -23,6 +23,7 @@ pub type Bench {
   pub readonly acoustic: Band,    // Where the sound can be worked out too.
   pub readonly flatten: Band,
   pub readonly level: F64?,
+  pub readonly max_gap: F64?,  // The most dB by which two builds may differ.
   pub readonly limits: List<Limit>,
 }
   // Every band that's judged was measured, for every driver.
@@ -68,7 +69,7 @@ pub fn Bench.new(job: Job, take drivers: List<Driver>) -> Bench {
     limits.push(Limit { subject: :cut(protection.driver), least: protection.cut, band })
   }
 
-  Bench { drivers, electrical, acoustic, flatten, level: job.level, limits }
+  Bench { drivers, electrical, acoustic, flatten, level: job.level, max_gap: job.max_gap, limits }
 }
 
 // Whether the bench asks all that the job does, wherever that was measured.
@@ -83,6 +84,7 @@ pub spec fn Bench.is_for(self, job: Job) -> Bool {
     and (every index, protection in job.protections {
       enforces(@limits[index + 1], protection, @electrical)
     })
+    and identical(@max_gap, job.max_gap)
     // The job's band is flattened to the job's level, wherever every loudness was measured too.
     and identical(@level, job.level)
     and every hz: F64 {

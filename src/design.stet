@@ -61,14 +61,14 @@ pub fn judge(bench: Bench, stock: [Item], layout: Layout, choice: Choice) -> Ver
   kit = Kit(stock, layout, choice.picks)
   builds = kit.builds()
   inspections = bench.limits.map(limit => safety.inspect_builds(bench, kit, builds, limit))
-  faults = fault.list(inspections)
+  difference = spread.difference(bench, kit, builds, choice.reversed)
+  faults = fault.breaches(inspections) + fault.mismatches(difference, bench.max_gap)
   if not faults.is_empty() { return :unsafe(faults) }
 
   flatness = response.flatness(bench, circuit_of(stock, layout, choice), choice.reversed)
   if not (flatness.ripple.is_finite() and flatness.worst.is_finite()) { return :incalculable }
 
   worst_ripple = spread.worst_ripple(bench, kit, builds, choice.reversed)
-  difference = spread.difference(bench, kit, builds, choice.reversed)
   :approved(Design { layout, choice, purchases, inspections, flatness, worst_ripple, difference })
 }
 

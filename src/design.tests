@@ -16,6 +16,7 @@ fn broken(verdict: Verdict) -> List<Subject> {
   :unsafe(faults) = verdict else return []
   faults.map(fault => match fault {
     :breach(finding, _) => finding.limit.subject
+    :mismatch(_, _) => panic("these jobs have no `match`")
   })
 }
 

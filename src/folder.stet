@@ -75,6 +75,10 @@ pub fn load(folder: Path) -> Inputs {
 
 // What a job may ask depends on whether the stock list has tolerances.
 fn check_tolerances(job: Job, has_tolerances: Bool) {
+  if job.max_gap is not none and not has_tolerances {
+    fail Mistake { message: "`match` needs a tolerance column in {stock_file}" }
+  }
+
   for layout in job.layouts {
     if has_tolerances and layout.parts.size > max_parts_with_tolerances {
       fail Mistake {

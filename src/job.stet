@@ -12,7 +12,8 @@ pub data Protection { driver: Size, cut: F64, up_to: F64 }
 pub data Job {
   least_ohms: F64,
   flatten: Band,
-  level: F64?,  // The loudness to aim for, if not any loudness will do.
+  level: F64?,    // The loudness to aim for, if not any loudness will do.
+  max_gap: F64?,  // The most dB by which the two speakers may differ.
   drivers: List<DriverFiles>,
   protections: List<Protection>,
   layouts: List<Layout>,
@@ -21,7 +22,7 @@ pub data Job {
 // Whether the job has each setting in this text, with the figures and names that are written there.
 pub spec fn Job.obeys(self, text: Str) -> Bool {
   every line in statement.split(text) {
-    is_kept(line.words, @least_ohms, @flatten, @level, @drivers, @protections)
+    is_kept(line.words, @least_ohms, @flatten, @level, @max_gap, @drivers, @protections)
   }
 }
 
@@ -42,6 +43,7 @@ spec fn is_kept(
   least_ohms: F64?,
   flatten: Band?,
   level: F64?,
+  max_gap: F64?,
   drivers: [DriverFiles],
   protections: [Protection],
 ) -> Bool {
@@ -50,6 +52,7 @@ spec fn is_kept(
     ["flatten", low, _, high, _] =>
       flatten is some(band) and spells(low, band.low) and spells(high, band.high)
     ["level", word, _] => level is some(target) and spells(word, target)
+    ["match", word, _] => max_gap is some(most) and spells(word, most)
     ["driver", name, loudness, impedance] => any driver in drivers {
       driver.name == name and driver.loudness == loudness and driver.impedance == impedance
     }
@@ -66,13 +69,13 @@ spec fn is_kept(
 }
 
 spec fn is_setting(word: Text) -> Bool {
-  word is "amplifier" | "flatten" | "level" | "driver" | "protect" | "unprotected"
+  word is "amplifier" | "flatten" | "level" | "match" | "driver" | "protect" | "unprotected"
 }
 
 spec fn spells(word: Text, number: F64) -> Bool { identical(word.to_float(), some(number)) }
 
 spec fn Settings.keeps(self, line: Statement) -> Bool {
-  is_kept(line.words, @least_ohms, @flatten, @level, @drivers, @protections)
+  is_kept(line.words, @least_ohms, @flatten, @level, @max_gap, @drivers, @protections)
 }
 
 // What the lines above the first layout have said so far.
@@ -80,6 +83,7 @@ data Settings {
   least_ohms: F64? = none,
   flatten: Band? = none,
   level: F64? = none,
+  max_gap: F64? = none,
   drivers: List<DriverFiles> = [],
   protections: List<Protection> = [],
   unprotected: List<Text> = [],  // The names of the drivers that can take full bass.
@@ -89,6 +93,7 @@ table Setting | form: Str {
   amplifier   | "amplifier N ohm"
   flatten     | "flatten N to N Hz"
   level       | "level N dB"
+  match       | "match N dB"
   driver      | "driver NAME LOUDNESS_FILE IMPEDANCE_FILE"
   protect     | "protect DRIVER by N dB up to N Hz"
   unprotected | "unprotected DRIVER"
@@ -129,6 +134,7 @@ pub fn Job.parse(text: Str) -> Job {
     least_ohms,
     flatten,
     level: settings.level,
+    max_gap: settings.max_gap,
     drivers: settings.drivers,
     protections: settings.protections,
     layouts: parse_layouts(statements[first_layout..], settings.drivers.map(driver => driver.name)),
@@ -158,6 +164,7 @@ fn Settings.add(edit self, line: Statement) {
       level = word.to_float() else fail line.mistake("{word} isn't a number")
       set_once(edit @level, level, line)
     }
+    ["match", most, "dB"] => set_once(edit @max_gap, positive(most, line), line)
     ["driver", name, loudness, impedance] => {
       if @find_driver(name) is not none { fail line.mistake("two drivers are named {name}") }
       @drivers.push(DriverFiles { name, loudness, impedance })
@@ -175,7 +182,7 @@ fn Settings.add(edit self, line: Statement) {
     }
     else => {
       setting = Setting.from_name(line.words[0]) else fail line.mistake(
-        "expected amplifier, flatten, level, driver, protect, unprotected or layout"
+        "expected amplifier, flatten, level, match, driver, protect, unprotected or layout"
       )
       fail line.mistake("expected `{setting.form}`")
     }

@@ -31,6 +31,14 @@ test "reads a job" {
   expect Job.parse("level 86.5 dB\n{sample}").level == 86.5
 }
 
+test "match is optional, above 0 and given once" {
+  expect Job.parse(sample).max_gap is none and Job.parse("match 1.5 dB\n{sample}").max_gap == 1.5
+  word = each("0", "-1", "nan")
+  expect refusal("flatten", "match {word} dB\nflatten") == "2: {word} isn't a number above 0"
+  expect refusal("flatten", "match 1 dB\nmatch 1 dB\nflatten") == "3: match is given twice"
+  expect refusal("flatten", "match 1\nflatten") == "2: expected `match N dB`"
+}
+
 test "every protect line is kept, even two for one driver" {
   more = "protect low by 6 dB up to 40 Hz\nprotect high by 30 dB up to 200 Hz"
   expect Job.parse(sample.replace("unprotected low", more)).protections == [
@@ -44,6 +52,7 @@ test "a setting below a layout is refused, and not skipped" {
   setting = each(
     "protect low by 6 dB up to 40 Hz",
     "amplifier 8 ohm",
+    "match 1 dB",
     "driver mid c.frd c.zma",
     "unprotected high",
   )
@@ -73,7 +82,7 @@ test "a mistake is reported with its line" {
   expect refusal("4 ohm", "nan ohm") == "1: nan isn't a number above 0"
   expect refusal("# from its manual", "\namplifier 2 ohms") == "2: amplifier is given twice"
   expect refusal("flatten", "smooth")
-    == "2: expected amplifier, flatten, level, driver, protect, unprotected or layout"
+    == "2: expected amplifier, flatten, level, match, driver, protect, unprotected or layout"
   expect refusal("80 to", "20000 to") == "2: the lower frequency must come first"
   expect refusal("driver high", "driver low") == "4: two drivers are named low"
   expect refusal("protect high", "protect top") == "5: no driver above is named top"

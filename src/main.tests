@@ -409,3 +409,57 @@ test "the worst builds include those where two parts of one id go opposite ways"
     expect run_command("job") == CommandResult { stdout: shared_ids_report.utf8_lossy() }
   })
 }
+
+test "match is refused if the stock has no tolerances" with scenarios {
+  with_two_way(() => {
+    write_file("job/job.txt", "match 1 dB\n{two_way}")
+    expect run_command("job") == refused("job.txt: `match` needs a tolerance column in stock.csv")
+  })
+}
+
+const matched_pair = """
+  amplifier 4 ohm
+  flatten 100 to 16000 Hz
+  level 89.5 dB
+  match 0.25 dB
+  driver woofer woofer.frd woofer.zma
+  driver tweeter tweeter.frd tweeter.zma
+  protect tweeter by 12 dB up to 600 Hz
+  unprotected woofer
+
+  layout padded
+    coil L1 amp w
+    connect woofer w ground
+    resistor R1 amp p
+    capacitor C1 p t
+    connect tweeter t ground
+  """
+
+const matched_report: [u8] = embed "../test/matched_pair.out"
+
+test "match picks the tighter parts, of which there are enough" with scenarios {
+  rows = "L056,0.56 mH,0.3,2,2.5%; L068,0.68 mH,0.3,2,10%; C56,5.6 uF,,2,20%; C47,4.7 uF,,2,2%; "
+    + "C56F,5.6 uF,,1,1%; R33,3.3 ohm,,2,5%"
+  with_tolerances(matched_pair, rows, () => {
+    write_file("job/tweeter.frd", "20 93 0\n20000 93 0")
+    expect run_command("job") == CommandResult { stdout: matched_report.utf8_lossy() }
+  })
+}
+
+const rejected_report: [u8] = embed "../test/rejected_builds.out"
+
+test "a rejection lists the limits that the worst builds break, and then match" with scenarios {
+  rival = "layout first-order\ncoil L1 amp w\nconnect woofer w ground\n"
+    + "capacitor C1 amp t\nconnect tweeter t ground\n"
+  job = two_way
+    .replace("4 ohm", "5 ohm\nmatch 1.2 dB")
+    .replace("by 12 dB", "by 10.2 dB")
+    .replace("layout", "{rival}layout")
+  with_tolerances(job, "L090,0.9 mH,0.2,4,5%; C100,10 uF,0.1,4,10%; C470,47 uF,0.1,2,50%", () => {
+    expect run_command("job") == CommandResult {
+      exit_code: 1,
+      stdout: rejected_report.utf8_lossy(),
+      stderr: "crossover: every layout was rejected\n",
+    }
+  })
+}

@@ -82,6 +82,7 @@ fn verdict_lines(bench: Bench, verdict: Verdict, method: Str) -> List<Text> {
 fn describe_fault(bench: Bench, fault: Fault) -> Text {
   match fault {
     :breach(finding, _) => describe(bench, finding)
+    :mismatch(difference, most) => describe_difference(difference, most)
   }
 }
 
@@ -97,11 +98,12 @@ fn describe(bench: Bench, finding: Finding) -> Text {
   }
 }
 
-fn describe_difference(difference: Difference) -> Text {
+fn describe_difference(difference: Difference, max_gap: F64?) -> Text {
   // Rounding up keeps any two builds from differing by more than this says.
   decibels = (difference.widest.decibels * 100.0).ceil() / 100.0
   amount = if decibels.is_finite() { "{decibels.to_fixed(2)} dB" } else { "too much to calculate" }
-  "speakers differ by {amount} at {difference.hz.round_to(1)} Hz"
+  limit = if max_gap is some(most) { " (limit {most} dB)" } else { "" }
+  "speakers differ by {amount} at {difference.hz.round_to(1)} Hz{limit}"
 }
 
 fn shopping_list(stock: [Item], found: Design) -> Text {
@@ -178,7 +180,7 @@ fn worst_builds(bench: Bench, found: Design) -> Text {
 
   var lines: List<Text> = [ripple]
   for inspection in found.inspections { lines.push(describe(bench, inspection.worst)) }
-  lines.push(describe_difference(found.difference))
+  lines.push(describe_difference(found.difference, bench.max_gap))
   section("Worst builds", lines.map(line => [line].list()))
 }
 

@@ -102,17 +102,27 @@ fn Scout.add_other_builds(self, start: Score, choice: Choice, bar: Score) -> Sco
   if @culprits.is_empty() { return start }
 
   kit = Kit(@stock, @layout, choice.picks)
-  var circuits = @culprits.map(build => kit.circuit(build)), score = start
+  var circuits = (@culprits + [kit.stated()]).map(build => kit.circuit(build)), score = start
   for probe in @probes {
     for edit circuit in circuits {
       circuit.solve(probe.hz, probe.loads)
       score.shortfall = max(score.shortfall, @largest_shortfall(circuit, probe.hz))
     }
 
+    if @bench.max_gap is some(most) and probe.sounds is some(sounds) {
+      levels = circuits.map(circuit => response.summed_level(circuit, sounds, choice.reversed))
+      score.shortfall = max(score.shortfall, span(levels) - most)
+    }
+
     if not score.beats(bar) { return none }
   }
 
   score
+}
+
+fn span(levels: [F64]) -> F64 {
+  (some(lowest), some(highest)) = (levels.min(), levels.max()) else panic("there's a stated build")
+  highest - lowest
 }
 
 // `hz` is the frequency that the circuit was last solved for.

@@ -127,6 +127,7 @@ fn standing(verdict: Verdict) -> (Int, F64) {
 fn largest_miss(faults: [Fault]) -> F64 {
   misses = faults.map(fault => match fault {
     :breach(finding, _) => scout.shortfall(finding.limit, finding.lowest.value)
+    :mismatch(difference, most) => difference.widest.decibels - most
   })
 
   misses.max() else panic("an unsafe verdict has a fault")

@@ -34,6 +34,8 @@ pub fn Kit.new(stock: [Item], layout: Layout, picks: [Size]) -> Kit {
   Kit { layout, parts }
 }
 
+pub fn Kit.varies(self) -> Bool { @parts.any(part => part.varies()) }
+
 pub fn Kit.stated(self) -> Build { List.filled(@parts.size, Shift.stated) }
 
 // The stated build, and then every combination of bottoms and tops. A part that doesn't vary stays

@@ -10,6 +10,7 @@ import ./kit { Build, Kit }
 import ./layout { Layout }
 import ./response { Deviation }
 import ./safety
+import ./sensitivity { Sensitivity }
 import ./stock { Item }
 
 // Lower is better, and any safe choice beats any unsafe one. `shortfall` is the most dB by which a
@@ -32,10 +33,14 @@ pub type Scout {
   pub readonly bench: read Bench,
   pub readonly stock: [Item],
   pub readonly layout: read Layout,
+  has_tolerances: Bool,
   probes: List<Probe>,
-  // Builds, besides the stated one, that broke an earlier choice's limits.
-  culprits: List<Build> = [],
+  build_probes: List<Probe>,   // The probes at which builds besides the stated one are tried.
+  culprits: List<Build> = [],  // Such builds that were at fault in an earlier choice.
 }
+
+// Trying the other builds costs about ten times as much, so it starts with one probe in this many.
+const probes_per_build_probe = 6
 
 pub fn Scout.new(bench: Bench, stock: [Item], layout: Layout) -> Scout {
   var probes = response.judged_frequencies(bench)
@@ -44,21 +49,34 @@ pub fn Scout.new(bench: Bench, stock: [Item], layout: Layout) -> Scout {
     if not bench.flatten.has(hz) { probes.push(Probe { hz, loads: bench.loads(hz) }) }
   }
 
+  var build_probes = probes.chunks(probes_per_build_probe).map(chunk => chunk[0])
+
   // Spread across the band, the first few probes are enough to rule most choices out.
   var rng = random.new(0)
   rng.shuffle(edit probes)
+  rng.shuffle(edit build_probes)
 
-  var scout = Scout { bench, stock, layout, probes }
+  has_tolerances = stock.any(item => item.tolerance is not none)
+  var scout = Scout { bench, stock, layout, has_tolerances, probes, build_probes }
   for limit in bench.limits { _ = scout.watch(limit.band.high) }
+  _ = scout.watch(bench.flatten.high)
   scout
 }
 
-// Checks the limits at this frequency too, from now on. Returns false if it already did.
+// Checks the limits at this frequency too, from now on, and not just for the stated build. Returns
+// false if it already did.
 fn Scout.watch(edit self, hz: F64) -> Bool {
   proved require @bench.electrical.has(hz)
 
-  if @probes.any(probe => probe.hz == hz) { return false }
-  @probes.insert(0, Probe { hz, loads: @bench.loads(hz) })
+  if @build_probes.any(probe => probe.hz == hz) { return false }
+  if @probes.first_where(probe => probe.hz == hz) is some(known) {
+    @build_probes.insert(0, known)
+  } else {
+    added = Probe { hz, loads: @bench.loads(hz) }
+    @probes.insert(0, added)
+    @build_probes.insert(0, added)
+  }
+
   true
 }
 
@@ -78,7 +96,14 @@ pub fn Scout.learn(edit self, fault: Fault) -> Bool {
 // probe, so this can stop as soon as it reaches the bar.
 pub fn Scout.score_below(self, choice: Choice, bar: Score) -> Score? {
   start = Score { shortfall: 0.0, squares: 0.0 }
-  @add_other_builds(try @add_stated_build(start, choice, bar), choice, bar)
+  if not @has_tolerances { return @add_stated_build(start, choice, bar) }
+
+  // Most choices lose to a safe one by their ripple, and to an unsafe one by their worst builds.
+  if bar.shortfall == 0.0 {
+    @add_other_builds(try @add_stated_build(start, choice, bar), choice, bar)
+  } else {
+    @add_stated_build(try @add_other_builds(start, choice, bar), choice, bar)
+  }
 }
 
 fn Scout.add_stated_build(self, start: Score, choice: Choice, bar: Score) -> Score? {
@@ -98,18 +123,31 @@ fn Scout.add_stated_build(self, start: Score, choice: Choice, bar: Score) -> Sco
   score
 }
 
+// At each probe, this tries the culprits, and the builds that look worst there.
 fn Scout.add_other_builds(self, start: Score, choice: Choice, bar: Score) -> Score? {
-  if @culprits.is_empty() { return start }
-
   kit = Kit(@stock, @layout, choice.picks)
-  var circuits = (@culprits + [kit.stated()]).map(build => kit.circuit(build)), score = start
-  for probe in @probes {
+  if not kit.varies() { return start }
+
+  var guide = Sensitivity(kit), score = start
+  for probe in @build_probes {
+    guide.solve(probe.hz, probe.loads)
+    var builds = @culprits + @least_safe(guide, probe.hz)
+    if @bench.max_gap is not none and probe.sounds is some(sounds) {
+      for sign in [1.0, -1.0] {
+        builds.push(
+          guide.lowest(solved => sign * response.summed_level(solved, sounds, choice.reversed))
+        )
+      }
+    }
+
+    var circuits = builds.map(build => kit.circuit(build))
     for edit circuit in circuits {
       circuit.solve(probe.hz, probe.loads)
       score.shortfall = max(score.shortfall, @largest_shortfall(circuit, probe.hz))
     }
 
     if @bench.max_gap is some(most) and probe.sounds is some(sounds) {
+      circuits.push(guide.stated)
       levels = circuits.map(circuit => response.summed_level(circuit, sounds, choice.reversed))
       score.shortfall = max(score.shortfall, span(levels) - most)
     }
@@ -118,6 +156,13 @@ fn Scout.add_other_builds(self, start: Score, choice: Choice, bar: Score) -> Sco
   }
 
   score
+}
+
+// A guess for each limit that applies at `hz`, which the guide was last solved for.
+fn Scout.least_safe(self, guide: Sensitivity, hz: F64) -> List<Build> {
+  @bench.limits
+    .filter(limit => limit.band.has(hz))
+    .map(limit => guide.lowest(solved => safety.value_of(limit.subject, solved)))
 }
 
 fn span(levels: [F64]) -> F64 {
@@ -146,8 +191,16 @@ pub fn Scout.is_misled(self, choice: Choice, miss: F64) -> Bool {
   score.shortfall == 0.0 or miss.is_nan() or miss > score.shortfall + negligible_decibels
 }
 
+// In dB, as a score's shortfall is.
+pub fn miss_of(fault: Fault) -> F64 {
+  match fault {
+    :breach(finding, _) => shortfall(finding.limit, finding.lowest.value)
+    :mismatch(difference, most) => difference.widest.decibels - most
+  }
+}
+
 // By how many dB a value misses its limit.
-pub fn shortfall(limit: Limit, value: F64) -> F64 {
+fn shortfall(limit: Limit, value: F64) -> F64 {
   if value >= limit.least { return 0.0 }
   match limit.subject {
     :load => 20.0 * (limit.least / value).log10()

@@ -1,4 +1,4 @@
-import ./samples { bench_of, driver_of, layout_of, second_order, stock_of }
+import ./samples { bench_of, driver_of, layout_of, second_order, stock_of, stock_with_tolerances }
 
 type Step = Int where 1 <= it <= 12
 
@@ -32,4 +32,23 @@ test "a miss is measured in dB, and a value that equals its limit doesn't miss" 
   (load, cut) = (bench.limits[0], bench.limits[1])
   expect shortfall(load, 0.4).is_near(20.0, 1e-9) and shortfall(cut, 9.0) == 3.0
   expect shortfall(load, 4.0) == 0.0 and shortfall(cut, 12.0) == 0.0
+}
+
+test "a new scout guesses the builds that are at fault, whichever kind of bar it has" {
+  settings = each(
+    "amplifier 6 ohm; protect tweeter by 12 dB up to 600 Hz",
+    "amplifier 4 ohm; protect tweeter by 17 dB up to 600 Hz",
+    "amplifier 4 ohm; protect tweeter by 12 dB up to 600 Hz; match 1 dB",
+  )
+  bench = bench_of("{settings}; flatten 100 to 16000 Hz")
+  stock = stock_with_tolerances("L,0.9 mH,0.2,4,5%; C,10 uF,0.1,4,10%")
+  layout = layout_of(second_order)
+  choice = Choice { picks: [0, 1, 1, 0], reversed: [false, true] }
+  :unsafe([fault]) = design.judge(bench, stock, layout, choice) else panic("it has one fault")
+
+  watcher = Scout(bench, stock, layout)
+  score = watcher.score_below(choice, worst) else panic("it can be calculated")
+  expect miss_of(fault) - 0.05 < score.shortfall <= miss_of(fault)
+  expect watcher.score_below(choice, Score { ..worst, shortfall: 0.0 }) is none
+  expect watcher.score_below(choice, Score { ..worst, shortfall: score.shortfall }) == score
 }

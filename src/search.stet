@@ -125,12 +125,7 @@ fn standing(verdict: Verdict) -> (Int, F64) {
 
 // In dB.
 fn largest_miss(faults: [Fault]) -> F64 {
-  misses = faults.map(fault => match fault {
-    :breach(finding, _) => scout.shortfall(finding.limit, finding.lowest.value)
-    :mismatch(difference, most) => difference.widest.decibels - most
-  })
-
-  misses.max() else panic("an unsafe verdict has a fault")
+  faults.map(fault => scout.miss_of(fault)).max() else panic("an unsafe verdict has a fault")
 }
 
 // Has a proposal judged. If the scout took it for safer than it is, the scout learns the frequency

@@ -2,7 +2,7 @@
 import ./bench { Bench }
 import ./circuit { Circuit }
 import ./fault { Fault }
-import ./kit { Kit }
+import ./kit { Build, Kit }
 import ./layout { Layout }
 import ./response { Flatness }
 import ./safety { Inspection }
@@ -70,6 +70,26 @@ pub fn judge(bench: Bench, stock: [Item], layout: Layout, choice: Choice) -> Ver
 
   worst_ripple = spread.worst_ripple(bench, kit, builds, choice.reversed)
   :approved(Design { layout, choice, purchases, inspections, flatness, worst_ripple, difference })
+}
+
+// A far quicker look than `judge`, which only holds the suspects to the limits, so it may overlook
+// a breach.
+pub fn spot_check(
+  bench: Bench,
+  stock: [Item],
+  layout: Layout,
+  choice: Choice,
+  suspects: [Build],
+) -> List<Fault> {
+  kit = Kit(stock, layout, choice.picks)
+  builds = kit.builds()
+  sample = builds.filter(build => suspects.has(build))
+  breaches =
+    fault.breaches(bench.limits.map(limit => safety.inspect_builds(bench, kit, sample, limit)))
+  if bench.max_gap is none { return breaches }
+
+  difference = spread.difference(bench, kit, builds, choice.reversed)
+  breaches + fault.mismatches(difference, bench.max_gap)
 }
 
 // Whether this is a design for this layout that the stock can supply twice, that meets every one of

@@ -158,6 +158,18 @@ fn Scout.add_other_builds(self, start: Score, choice: Choice, bar: Score) -> Sco
   score
 }
 
+// The stated build, and those that are likeliest to break a limit somewhere.
+pub fn Scout.suspects(self, choice: Choice) -> List<Build> {
+  kit = Kit(@stock, @layout, choice.picks)
+  var guide = Sensitivity(kit), builds = @culprits + [kit.stated()]
+  for probe in @build_probes {
+    guide.solve(probe.hz, probe.loads)
+    for build in @least_safe(guide, probe.hz) { builds.push_unique(build) }
+  }
+
+  builds
+}
+
 // A guess for each limit that applies at `hz`, which the guide was last solved for.
 fn Scout.least_safe(self, guide: Sensitivity, hz: F64) -> List<Build> {
   @bench.limits
@@ -183,7 +195,7 @@ fn Scout.largest_shortfall(self, solved: Circuit, hz: F64) -> F64 {
 
 // Each choice has its dips at slightly different frequencies, so without this allowance a rejected
 // layout would be searched again and again, for gains too small to print.
-const negligible_decibels = 0.01
+pub const negligible_decibels = 0.01
 
 // Whether the scout takes a choice for safer than it is, given that it misses a limit by `miss` dB.
 pub fn Scout.is_misled(self, choice: Choice, miss: F64) -> Bool {

@@ -6,6 +6,7 @@ import ./design { Choice, Design, Verdict }
 import ./evolve
 import ./fault { Fault }
 import ./layout { Layout }
+import ./response
 import ./scout { Scout }
 import ./shelf { Shelf, Shortage }
 import ./stock { Item }
@@ -86,26 +87,68 @@ fn best_design(
 ) -> Outcome {
   claim is_sound(result, bench, stock, layout)
 
-  // Every run that the budget allows is made, and none of them approves a flatter design.
+  // Every run that the budget allows is made, and none ends with a flatter choice that the judge
+  // would approve.
   claim if result is :judged(_, :heuristic) {
     every seed in 0..budget.runs {
-      is_as_flat(result, search_once(Scout(bench, stock, layout), Shelf(stock, layout), seed))
+      if search_once(Scout(bench, stock, layout), Shelf(stock, layout), seed) is some(lead) {
+        is_as_flat(result, design.judge(bench, stock, layout, lead.choice))
+      }
     }
   }
 
   shelf = Shelf(stock, layout) catch shortage { return :short(shortage) }
   fresh = Scout(bench, stock, layout)
   if has_at_most(shelf, budget.choices) {
-    return :judged(settle(fresh, watcher => try_all(watcher, shelf)), :exhaustive)
+    verdict = settle(fresh, try_all(fresh, shelf), watcher => try_all(watcher, shelf))
+    return :judged(verdict, :exhaustive)
   }
 
-  verdicts = parallel.filled_by(budget.runs, seed => search_once(fresh, shelf, seed))
-  best = verdicts.min_by(standing) else panic("there's at least one run")
-  :judged(best, :heuristic)
+  leads = parallel.filled_by(budget.runs, seed => search_once(fresh, shelf, seed))
+  :judged(follow_leads(leads.filter_map(lead => lead), shelf), :heuristic)
 }
 
-fn search_once(fresh: Scout, shelf: Shelf, seed: Int) -> Verdict {
-  settle(fresh, watcher => evolve.propose(watcher, shelf, seed))
+// Where a run of the search ended. `hope` is its standing if the spot check overlooked nothing.
+data Lead { watcher: Scout, seed: Int, choice: Choice, hope: Standing }
+
+fn search_once(take watcher: Scout, shelf: Shelf, seed: Int) -> Lead? {
+  (bench, stock, layout) = (watcher.bench, watcher.stock, watcher.layout)
+  loop {
+    choice = try evolve.propose(watcher, shelf, seed)
+    faults = design.spot_check(bench, stock, layout, choice, watcher.suspects(choice))
+    if faults.is_empty() {
+      flatness = response.flatness(bench, design.circuit_of(stock, layout, choice), choice.reversed)
+      return Lead { watcher, seed, choice, hope: (0, flatness.ripple) }
+    }
+
+    if not correct(edit watcher, choice, faults) {
+      return Lead { watcher, seed, choice, hope: standing(:unsafe(faults)) }
+    }
+  }
+}
+
+// Judging thousands of builds can take longer than all the runs did, so a lead is only judged if it
+// could be the best.
+fn follow_leads(leads: [Lead], shelf: Shelf) -> Verdict {
+  var verdicts = List<Verdict>(), followed = List<Choice>()
+  for lead in leads.sorted_by(lead => lead.hope) {
+    if followed.has(lead.choice) or verdicts.any(verdict => outdoes(verdict, lead.hope)) {
+      continue
+    }
+
+    followed.push(lead.choice)
+    verdicts.push(
+      settle(lead.watcher, lead.choice, watcher => search_once(watcher, shelf, lead.seed)?.choice)
+    )
+  }
+
+  verdicts.min_by(standing) else :incalculable
+}
+
+fn outdoes(verdict: Verdict, hope: Standing) -> Bool {
+  (rank, decibels) = standing(verdict)
+  allowance = if verdict is :unsafe(_) { scout.negligible_decibels } else { 0.0 }
+  (rank, decibels - allowance) <= hope
 }
 
 fn has_at_most(shelf: Shelf, choices: Int) -> Bool {
@@ -115,7 +158,9 @@ fn has_at_most(shelf: Shelf, choices: Int) -> Bool {
 }
 
 // Lower is better.
-fn standing(verdict: Verdict) -> (Int, F64) {
+type Standing = (Int, F64)
+
+fn standing(verdict: Verdict) -> Standing {
   match verdict {
     :approved(found) => (0, found.flatness.ripple)
     :unsafe(faults) => (1, largest_miss(faults))
@@ -128,27 +173,36 @@ fn largest_miss(faults: [Fault]) -> F64 {
   faults.map(fault => scout.miss_of(fault)).max() else panic("an unsafe verdict has a fault")
 }
 
-// Has a proposal judged. If the scout took it for safer than it is, the scout learns the frequency
-// and the build that it missed, and there's another proposal. This ends, since there are only so
-// many choices, and the same choice always has the same faults.
-fn settle(take watcher: Scout, propose: fn(Scout) -> Choice?) -> Verdict {
+// Has a proposal judged, and then another each time that the scout is corrected. This ends, since
+// there are only so many choices, and the same choice always has the same faults.
+fn settle(take watcher: Scout, take first: Choice?, propose: fn(Scout) -> Choice?) -> Verdict {
   claim if result is :approved(found) {
     found.is_sound((old watcher).bench, (old watcher).stock, (old watcher).layout)
   }
 
+  var proposal = first
   loop {
-    choice = propose(watcher) else return :incalculable
+    choice = proposal else return :incalculable
     verdict = design.judge(watcher.bench, watcher.stock, watcher.layout, choice)
     :unsafe(faults) = verdict else return verdict
-    if not watcher.is_misled(choice, largest_miss(faults)) { return verdict }
-
-    var has_learned = false
-    for fault in faults {
-      if watcher.learn(fault) { has_learned = true }
-    }
-
-    if not has_learned { return verdict }
+    if not correct(edit watcher, choice, faults) { return verdict }
+    proposal = propose(watcher)
   }
+}
+
+// If the scout took the choice for safer than it is, it learns the frequencies and builds that it
+// missed. Returns whether it learned anything.
+fn correct(edit watcher: Scout, choice: Choice, faults: [Fault]) -> Bool {
+  proved require every fault in faults { watcher.bench.electrical.has(fault.hz()) }
+
+  if not watcher.is_misled(choice, largest_miss(faults)) { return false }
+
+  var has_learned = false
+  for fault in faults {
+    if watcher.learn(fault) { has_learned = true }
+  }
+
+  has_learned
 }
 
 // Returns the choice with the best score, or none if no choice has one.

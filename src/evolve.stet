@@ -13,6 +13,7 @@ data Member { genes: List<F64>, score: Score }
 const members_per_dial = 6
 const generations_per_dial = 20
 const share_of_genes_changed = 0.9
+const prices: List<F64?> = [none, 0.5, 2.0, 8.0]
 
 // Returns the best choice of one run. The same seed always gives the same answer.
 pub fn propose(watcher: Scout, shelf: Shelf, seed: Int) -> Choice? {
@@ -22,14 +23,38 @@ pub fn propose(watcher: Scout, shelf: Shelf, seed: Int) -> Choice? {
 fn explore(watcher: Scout, shelf: Shelf, seed: Int) -> List<Size> {
   var rng = random.new(seed)
   dial_count = shelf.dial_sizes().size
-  var members = List<Member>()
-  for _ in 0..members_per_dial * dial_count {
-    genes = List.filled_by(dial_count, _ => rng.float())
-    score = score_dials(watcher, shelf, dials_of(shelf, genes), scout.worst) else scout.worst
-    members.push(Member { genes, score })
+  var members = List.filled_by(members_per_dial * dial_count, _ => Member {
+    genes: List.filled_by(dial_count, _ => rng.float()),
+    score: scout.worst,
+  })
+
+  scouts = stages(watcher, seed)
+  for stage in scouts {
+    improve(edit members, stage, shelf, generations_per_dial * dial_count / scouts.size, edit rng)
   }
 
-  for _ in 0..generations_per_dial * dial_count {
+  best = members.min_by(member => member.score) else panic("there's at least one dial")
+  dials_of(shelf, best.genes)
+}
+
+// Returns the scouts that guide a run, in turn. The easiest way to meet a tight `match` is to
+// muffle a driver, and a run that puts the limits first seldom finds its way from there to a flat
+// sound. So with tolerances, most runs begin leniently. No one price suits every job.
+fn stages(watcher: Scout, seed: Int) -> List<Scout> {
+  if watcher.has_tolerances and prices[seed % prices.size] is some(price) {
+    [watcher.lenient(price), watcher]
+  } else {
+    [watcher]
+  }
+}
+
+fn improve(edit members: [Member], watcher: Scout, shelf: Shelf, generations: Int, edit rng: Rng) {
+  for edit member in members {
+    member.score =
+      score_dials(watcher, shelf, dials_of(shelf, member.genes), scout.worst) else scout.worst
+  }
+
+  for _ in 0..generations {
     for index in 0..members.size {
       genes = breed(members, members[index].genes, edit rng)
       if score_dials(watcher, shelf, dials_of(shelf, genes), members[index].score) is some(score) {
@@ -37,9 +62,6 @@ fn explore(watcher: Scout, shelf: Shelf, seed: Int) -> List<Size> {
       }
     }
   }
-
-  best = members.min_by(member => member.score) else panic("there's at least one dial")
-  dials_of(shelf, best.genes)
 }
 
 // Moves one random member by the difference between two more, and keeps a few of the parent's

@@ -33,10 +33,11 @@ pub type Scout {
   pub readonly bench: read Bench,
   pub readonly stock: [Item],
   pub readonly layout: read Layout,
-  has_tolerances: Bool,
+  pub readonly has_tolerances: Bool,
   probes: List<Probe>,
   build_probes: List<Probe>,   // The probes at which builds besides the stated one are tried.
   culprits: List<Build> = [],  // Such builds that were at fault in an earlier choice.
+  price: F64? = none,          // See `lenient`.
 }
 
 // Trying the other builds costs about ten times as much, so it starts with one probe in this many.
@@ -92,18 +93,28 @@ pub fn Scout.learn(edit self, fault: Fault) -> Bool {
   @watch(fault.hz()) or @culprits.size > known
 }
 
+// A scout that lets a choice miss its limits, at a price: each dB of shortfall counts for about
+// this much in the square of its ripple.
+pub fn Scout.lenient(self, price: F64) -> Scout { Scout { ..self, price } }
+
+fn Scout.priced(self, score: Score) -> Score {
+  price = @price else return score
+  Score { shortfall: 0.0, squares: score.squares + price * score.shortfall * F64(@probes.size) }
+}
+
 // Returns the choice's score if it's below `bar`. Both parts of a score only grow from probe to
 // probe, so this can stop as soon as it reaches the bar.
 pub fn Scout.score_below(self, choice: Choice, bar: Score) -> Score? {
   start = Score { shortfall: 0.0, squares: 0.0 }
-  if not @has_tolerances { return @add_stated_build(start, choice, bar) }
 
   // Most choices lose to a safe one by their ripple, and to an unsafe one by their worst builds.
-  if bar.shortfall == 0.0 {
+  score = if bar.shortfall == 0.0 {
     @add_other_builds(try @add_stated_build(start, choice, bar), choice, bar)
   } else {
     @add_stated_build(try @add_other_builds(start, choice, bar), choice, bar)
   }
+
+  @priced(try score)
 }
 
 fn Scout.add_stated_build(self, start: Score, choice: Choice, bar: Score) -> Score? {
@@ -117,7 +128,7 @@ fn Scout.add_stated_build(self, start: Score, choice: Choice, bar: Score) -> Sco
       score.squares = deviation.squares
     }
 
-    if not score.beats(bar) { return none }
+    if not @priced(score).beats(bar) { return none }
   }
 
   score
@@ -125,6 +136,7 @@ fn Scout.add_stated_build(self, start: Score, choice: Choice, bar: Score) -> Sco
 
 // At each probe, this tries the culprits, and the builds that look worst there.
 fn Scout.add_other_builds(self, start: Score, choice: Choice, bar: Score) -> Score? {
+  if not @has_tolerances { return start }
   kit = Kit(@stock, @layout, choice.picks)
   if not kit.varies() { return start }
 
@@ -152,7 +164,7 @@ fn Scout.add_other_builds(self, start: Score, choice: Choice, bar: Score) -> Sco
       score.shortfall = max(score.shortfall, span(levels) - most)
     }
 
-    if not score.beats(bar) { return none }
+    if not @priced(score).beats(bar) { return none }
   }
 
   score

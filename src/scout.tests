@@ -52,3 +52,20 @@ test "a new scout guesses the builds that are at fault, whichever kind of bar it
   expect watcher.score_below(choice, Score { ..worst, shortfall: 0.0 }) is none
   expect watcher.score_below(choice, Score { ..worst, shortfall: score.shortfall }) == score
 }
+
+test "a lenient scout prefers a flat near miss to a muffled choice that passes" {
+  bench = bench_of(
+    "amplifier 4 ohm; flatten 100 to 16000 Hz; protect tweeter by 12 dB up to 600 Hz; match 1.4 dB"
+  )
+  stock = stock_with_tolerances(
+    "L,0.9 mH,0.2,4,5%; C,10 uF,0.1,4,10%; M,0.9 mH,0.2,4,0%; tiny,1 nF,,4,0%"
+  )
+  layout = layout_of(second_order)
+  flat = Choice { picks: [0, 1, 1, 0], reversed: [false, true] }
+  muffled = Choice { picks: [2, 3, 3, 2], reversed: [false, true] }
+
+  strict = Scout(bench, stock, layout)
+  (watcher, winner, loser) = each((strict, muffled, flat), (strict.lenient(2.0), flat, muffled))
+  bar = watcher.score_below(loser, worst) else panic("it can be calculated")
+  expect watcher.score_below(winner, bar) is not none
+}

@@ -20,6 +20,11 @@ pub fn propose(watcher: Scout, shelf: Shelf, seed: Int) -> Choice? {
   shelf.choice_at(polish(watcher, shelf, explore(watcher, shelf, seed)))
 }
 
+// Far quicker than a run, for a choice that the scout has learned more about.
+pub fn touch_up(watcher: Scout, shelf: Shelf, choice: Choice) -> Choice? {
+  shelf.choice_at(polish(watcher, shelf, shelf.dials_for(choice)))
+}
+
 fn explore(watcher: Scout, shelf: Shelf, seed: Int) -> List<Size> {
   var rng = random.new(seed)
   dial_count = shelf.dial_sizes().size

@@ -111,10 +111,14 @@ fn best_design(
 // Where a run of the search ended. `hope` is its standing if the spot check overlooked nothing.
 data Lead { watcher: Scout, seed: Int, choice: Choice, hope: Standing }
 
+// With tolerances, a scout may need a dozen corrections, and starting again after each takes
+// minutes.
+const max_restarts = 2
+
 fn search_once(take watcher: Scout, shelf: Shelf, seed: Int) -> Lead? {
   (bench, stock, layout) = (watcher.bench, watcher.stock, watcher.layout)
+  var choice = try evolve.propose(watcher, shelf, seed), corrections = 0
   loop {
-    choice = try evolve.propose(watcher, shelf, seed)
     faults = design.spot_check(bench, stock, layout, choice, watcher.suspects(choice))
     if faults.is_empty() {
       flatness = response.flatness(bench, design.circuit_of(stock, layout, choice), choice.reversed)
@@ -123,6 +127,13 @@ fn search_once(take watcher: Scout, shelf: Shelf, seed: Int) -> Lead? {
 
     if not correct(edit watcher, choice, faults) {
       return Lead { watcher, seed, choice, hope: standing(:unsafe(faults)) }
+    }
+
+    corrections += 1
+    choice = if watcher.has_tolerances and corrections > max_restarts {
+      try evolve.touch_up(watcher, shelf, choice)
+    } else {
+      try evolve.propose(watcher, shelf, seed)
     }
   }
 }

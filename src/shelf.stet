@@ -63,6 +63,20 @@ pub fn Shelf.choice_at(self, dials: [Size]) -> Choice? {
   Choice { picks, reversed }
 }
 
+// The positions at which `choice_at` gives this choice.
+pub fn Shelf.dials_for(self, choice: Choice) -> List<Size> {
+  var dials = List<Size>()
+  for part, items in @options {
+    dials.push(items.find(choice.picks[part]) else panic("the choice is from this shelf"))
+  }
+
+  for is_reversed in choice.reversed[1..] {
+    dials.push(if is_reversed { 1 } else { 0 })
+  }
+
+  dials
+}
+
 // Wherever an earlier part has used up an item, turns the dial to the nearest item that's left.
 pub fn Shelf.nearest_in_stock(self, take dials: List<Size>) -> List<Size> {
   var turned = dials, picks = List<Size>()

@@ -6,3 +6,10 @@ test "a dial goes through the pairs of its part's kind, in order of value" {
   options = Shelf(stock, layout_of(first_order)).options
   expect options.map(items => items.map(item => stock[item].id).join(" ")) == ["M L", "D E C"]
 }
+
+test "a choice leads back to its dials" {
+  stock = stock_of("C,9 uF,,2; L,2 mH,0.1,2; D,470 nF,,3; M,500 uH,0.1,2; E,2 uF,,8")
+  shelf = Shelf(stock, layout_of(first_order))
+  dials = [each(0..2), each(0..3), each(0..2)].map(position => Size(position))
+  expect shelf.choice_at(dials) is some(choice) and shelf.dials_for(choice) == dials
+}

@@ -60,3 +60,15 @@ test "a choice is unsafe if any one of its builds is" {
   expect broken(judge(bench, stock, layout, Choice { picks: [0, 2], reversed: [false, false] }))
     == [:load, :cut(1)]
 }
+
+test "a difference that equals match passes, and one that's any larger doesn't" {
+  settings = "amplifier 4 ohm; flatten 100 to 10000 Hz; protect tweeter by 12 dB up to 400 Hz"
+  stock = stock_with_tolerances("L,0.64 mH,0.01,2,5%; C,10 uF,,2,10%")
+  layout = layout_of(first_order)
+  choice = Choice { picks: [0, 1], reversed: [false, false] }
+  :approved(found) = judge(bench_of(settings), stock, layout, choice) else panic("it's safe")
+  gap = found.difference.widest.decibels
+  expect judge(bench_of("{settings}; match {gap} dB"), stock, layout, choice) is :approved(_)
+  expect judge(bench_of("{settings}; match {gap - 1e-12} dB"), stock, layout, choice)
+    is :unsafe([:mismatch(_, _)])
+}

@@ -328,3 +328,45 @@ test "a lead that the judge refuses is searched again, and doesn't hide a safe o
   expect follow_leads(leads, Shelf(stock, layout)) is :approved(found)
     and ids(found, stock) == "more L C"
 }
+
+// The limits are drawn so that some jobs have many passing choices, some few, and some none.
+test "with tolerances, it matches judging every choice" (
+  values: [Step; 4],
+  tolerances: [Step; 4],
+  ohms: Step,
+  cut: Step,
+  gap: Step?,
+  level: Step?,
+) {
+  set_time_limit(120s)
+  var lines = "amplifier {F64(ohms) / 2.0} ohm; flatten 800 to 1600 Hz; protect tweeter by {F64(cut) / 2.0} dB up to 750 Hz"
+  if gap is some(step) { lines.add("; match {F64(step) / 2.0} dB") }
+  if level is some(step) { lines.add("; level {80 + step} dB") }
+  bench = bench_of(
+    lines,
+    driver_of(
+      "woofer",
+      "700 88 0; 900 90 -20; 1600 84 -120",
+      "700 6 5; 1000 9 20; 1005 4 0; 1010 9 20; 1600 14 40",
+    ),
+    driver_of("tweeter", "700 80 150; 900 92 60; 1600 91 0", "700 15 0; 1600 6 -5"),
+  )
+  percents = tolerances.map(step => (step - 1) * 3)
+  stock = stock_with_tolerances(
+    "L,{values[0] * 300} uH,0.3,2,{percents[0]}%; M,{values[1] * 200} uH,0.1,2,{percents[1]}%; "
+      + "A,{values[2]} uF,,4,{percents[2]}%; B,{values[3] * 2} uF,,4,{percents[3]}%"
+  )
+  layout = layout_of("{first_order}; capacitor C2 w ground")
+
+  :judged(shown, :exhaustive) = best_design(bench, stock, layout) else panic("it has few choices")
+  for bits in 0..16 {
+    digits = List.filled_by(4, place => (bits >> place) & 1)
+    choice = Choice {
+      picks: [digits[0], 2 + digits[1], 2 + digits[2]],
+      reversed: [false, digits[3] == 1],
+    }
+
+    (rank, decibels) = standing(design.judge(bench, stock, layout, choice))
+    expect standing(shown) <= (rank, decibels + if shown is :approved(_) { 1e-9 } else { 0.01 })
+  }
+}

@@ -6,10 +6,12 @@ It shares no code or method with the program: the circuit is solved with a nodal
 import bisect
 import cmath
 import csv
+import itertools
 import math
 import os
 import re
 import shutil
+import statistics
 import subprocess
 from collections import Counter
 from pathlib import Path
@@ -36,9 +38,9 @@ class Curve:
         return cmath.rect(abs(value), math.radians(degrees))
 
 
-def part_impedance(item, hz):
+def part_impedance(item, hz, scale):
     number, unit = item["value"].split()
-    value, s = float(number), 2j * math.pi * hz
+    value, s = float(number) * scale, 2j * math.pi * hz
     ideal = {"ohm": value, "mH": s * value / 1e3, "uF": 1e6 / (s * value)}[unit]
     return ideal + float(item["resistance"] or 0)
 
@@ -66,7 +68,7 @@ def decibels(value):
     return 20 * math.log10(abs(value))
 
 
-def check(folder):
+def check(folder, most_ripple=0.5):
     report = subprocess.check_output([os.environ["PROGRAM"], folder], text=True)
     job = (folder / "job.txt").read_text()
     stock = {item["id"]: item for item in csv.DictReader((folder / "stock.csv").open())}
@@ -75,13 +77,15 @@ def check(folder):
     loudness = {n: Curve(folder / f"{n}.frd", lambda db: 10 ** (db / 20)) for n, _, _ in drivers}
     impedance = {n: Curve(folder / f"{n}.zma", float) for n, _, _ in drivers}
 
-    def measure(hz):
-        volts = solve([(a, b, part_impedance(stock[item], hz)) for item, a, b in parts]
+    stated = (1,) * len(parts)  # A build has a factor for each part's value.
+
+    def measure(hz, build=stated):
+        volts = solve([(a, b, part_impedance(stock[item], hz, k)) for (item, a, b), k in zip(parts, build)]
                       + [(a, b, impedance[name].at(hz)) for name, a, b in drivers])
         return abs(volts["amp"]), {n: (volts[a] - volts[b]) / volts["amp"] for n, a, b in drivers}
 
-    def level(hz):
-        return decibels(sum(loudness[name].at(hz) * v for name, v in measure(hz)[1].items()))
+    def level(hz, build=stated):
+        return decibels(sum(loudness[name].at(hz) * v for name, v in measure(hz, build)[1].items()))
 
     shopping = report.split("Shopping list")[1].split("\n\n")[0]
     bought = {item: int(count) for count, item in re.findall(r"\n +(\d+)  (\S+)", shopping)}
@@ -108,7 +112,7 @@ def check(folder):
     mean = sum(levels) / len(levels)
     ripple = math.sqrt(sum((x - mean) ** 2 for x in levels) / len(levels))
     assert abs(ripple - float(re.search(r"a ripple of (\S+) dB", report)[1])) < 0.02
-    assert ripple < 0.5, "the search should flatten these drivers well"
+    assert ripple < most_ripple, "the search should flatten these drivers well"
 
     worst, center = map(float, re.search(r"stays within (\S+) dB of (\S+) dB", report).groups())
     measured = {hz for curve in loudness.values() for hz in curve.hz if low <= hz <= high}
@@ -124,7 +128,43 @@ def check(folder):
             expected = [level(hz)] + [decibels(loudness[n].at(hz) * drive[n]) for n, _, _ in drivers]
             assert len(printed) == len(expected)
             assert all(abs(a - b) < 0.051 for a, b in zip(printed, expected))
+
+    assert ("Worst builds" in report) == ("tolerance" in stock[parts[0][0]])
+    if "Worst builds" in report:
+        shares = [float(stock[item]["tolerance"][:-1]) / 100 for item, _, _ in parts]
+        builds = [stated, *itertools.product(*((1 - share, 1 + share) for share in shares))]
+        section = report.split("Worst builds")[1].split("\n\n")[0]
+        check_worst_limits(section, job, builds, measure)
+        check_worst_sound(section, job, builds, level, low, high)
     return report
+
+
+def check_worst_limits(section, job, builds, measure):
+    """No build is worse than the printed figure, and one is that bad at the printed frequency."""
+    named = {float(hz) for hz in re.findall(r"at (\S+) Hz", section)}
+    frequencies = named | {20 * 1000 ** (i / 100) for i in range(101)}
+    readings = [(hz, *measure(hz, build)) for hz in frequencies for build in builds]
+    limits = [("falls to", re.search(r"amplifier (\S+)", job)[1], [(hz, z) for hz, z, _ in readings])]
+    for name, cut, top in re.findall(r"protect (\S+) by (\S+) dB up to (\S+) Hz", job):
+        cuts = [(hz, -decibels(drive[name])) for hz, _, drive in readings if hz <= float(top)]
+        limits.append((f"{name} is cut by", cut, cuts))
+    for words, limit, values in limits:
+        printed, place = map(float, re.search(rf"{words} (\S+) \S+ at (\S+) Hz", section).groups())
+        assert float(limit) <= printed <= min(value for _, value in values)
+        assert min(value for hz, value in values if hz == place) < printed + 0.011
+
+
+def check_worst_sound(section, job, builds, level, low, high):
+    steps = math.ceil(24 * math.log2(high / low))
+    judged = [low * (high / low) ** (i / steps) for i in range(steps + 1)]
+    curves = [[level(hz, build) for hz in judged] for build in builds]
+    assert f"ripple reaches {max(map(statistics.pstdev, curves)):.2f} dB" in section
+
+    gaps = [max(levels) - min(levels) for levels in zip(*curves)]
+    printed, place = map(float, re.search(r"differ by (\S+) dB at (\S+) Hz", section).groups())
+    assert printed - 0.01 < max(gaps) <= printed
+    assert abs(place - judged[gaps.index(max(gaps))]) <= 0.05
+    assert all(max(gaps) <= float(most) for most in re.findall(r"match (\S+) dB", job))
 
 
 THREE_WAY = """
@@ -169,8 +209,20 @@ def write_distant_job(folder):
                 print(hz, decibels(value), degrees - 360 * hz / 343, file=frd)
 
 
-check(EXAMPLE)
-write_distant_job(Path("distant"))
-check(Path("distant"))
-write_large_job(Path("large"))
-assert "REVERSED" in check(Path("large")), "a reversed driver should be among those checked"
+def with_tolerances(source, folder, setting):
+    """Copies a job, with 10% capacitors, 5% coils and resistors, and one more setting."""
+    shutil.copytree(source, folder)
+    titles, *rows = (source / "stock.csv").read_text().splitlines()
+    rows = [row + (",10%" if "uF" in row else ",5%") for row in rows]
+    (folder / "stock.csv").write_text("\n".join([titles + ",tolerance", *rows]))
+    (folder / "job.txt").write_text(setting + "\n" + (source / "job.txt").read_text())
+    return folder
+
+
+if __name__ == "__main__":
+    check(EXAMPLE)
+    check(with_tolerances(EXAMPLE, Path("matched"), "match 1.5 dB"), most_ripple=0.6)
+    write_distant_job(Path("distant"))
+    check(Path("distant"))
+    write_large_job(Path("large"))
+    assert "REVERSED" in check(Path("large")), "a reversed driver should be among those checked"

@@ -41,6 +41,8 @@ pub fn judge(bench: Bench, stock: [Item], layout: Layout, choice: Choice) -> Ver
     design.choice == choice and design.is_sound(bench, stock, layout)
   }
 
+  claim if result is :approved(_) { is_faultless(bench, stock, layout, choice) }
+
   // The report has a line for each finding, so no limit goes unreported.
   claim if result is :approved(design) {
     design.inspections.size == bench.limits.size and every index, limit in bench.limits {
@@ -62,10 +64,13 @@ pub fn judge(bench: Bench, stock: [Item], layout: Layout, choice: Choice) -> Ver
   builds = kit.builds()
   inspections = bench.limits.map(limit => safety.inspect_builds(bench, kit, builds, limit))
   difference = spread.difference(bench, kit, builds, choice.reversed)
+  prove spread.are_within(bench, kit, kit.builds(), choice.reversed, difference.widest.decibels)
   faults = fault.breaches(inspections) + fault.mismatches(difference, bench.max_gap)
   if not faults.is_empty() { return :unsafe(faults) }
 
-  flatness = response.flatness(bench, circuit_of(stock, layout, choice), choice.reversed)
+  circuit = circuit_of(stock, layout, choice)
+  prove if kit.circuit(builds[0]) returns stated { identical(stated, circuit) }
+  flatness = response.flatness(bench, circuit, choice.reversed)
   if not (flatness.ripple.is_finite() and flatness.worst.is_finite()) { return :incalculable }
 
   worst_ripple = spread.worst_ripple(bench, kit, builds, choice.reversed)
@@ -81,6 +86,11 @@ pub fn spot_check(
   choice: Choice,
   suspects: [Build],
 ) -> List<Fault> {
+  require fits(stock, layout, choice)
+
+  claim every found in result { bench.electrical.has(found.hz()) }
+  claim if is_faultless(bench, stock, layout, choice) { result.is_empty() }
+
   kit = Kit(stock, layout, choice.picks)
   builds = kit.builds()
   sample = builds.filter(build => suspects.has(build))
@@ -90,6 +100,21 @@ pub fn spot_check(
 
   difference = spread.difference(bench, kit, builds, choice.reversed)
   breaches + fault.mismatches(difference, bench.max_gap)
+}
+
+// Whether every build passes every limit's inspection, and the builds match as closely as is asked.
+pub spec fn is_faultless(bench: Bench, stock: [Item], layout: Layout, choice: Choice) -> Bool {
+  opaque
+  if not (Kit(stock, layout, choice.picks) returns _) { return false }
+  kit = Kit(stock, layout, choice.picks)
+  kit.builds() returns _
+    and (every limit in bench.limits {
+      every build in kit.builds() { safety.passes(bench, kit, build, limit) }
+    })
+    and if bench.max_gap is some(most) {
+      spread.difference(bench, kit, kit.builds(), choice.reversed) returns _
+        and spread.difference(bench, kit, kit.builds(), choice.reversed).widest.decibels <= most
+    }
 }
 
 // Whether this is a design for this layout that the stock can supply twice, that meets every one of
@@ -103,6 +128,8 @@ pub spec fn Design.is_sound(self, bench: Bench, stock: [Item], layout: Layout) -
     and (every limit in bench.limits {
       safety.meets(bench, circuit_of(stock, layout, @choice), limit)
     })
+    and Kit(stock, layout, @choice.picks) returns _
+    and @has_sound_builds(bench, Kit(stock, layout, @choice.picks))
     and response.flatness(bench, circuit_of(stock, layout, @choice), @choice.reversed) returns _
     and identical(
       @flatness,
@@ -110,8 +137,21 @@ pub spec fn Design.is_sound(self, bench: Bench, stock: [Item], layout: Layout) -
     )
 }
 
+// Every build meets every limit, and no two differ by more than the design says, or the bench
+// allows.
+pub spec fn Design.has_sound_builds(self, bench: Bench, kit: Kit) -> Bool {
+  kit.builds() returns _
+    and (every limit in bench.limits {
+      every build in kit.builds() {
+        kit.circuit(build) returns _ and safety.meets(bench, kit.circuit(build), limit)
+      }
+    })
+    and spread.are_within(bench, kit, kit.builds(), @choice.reversed, @difference.widest.decibels)
+    and if bench.max_gap is some(most) { @difference.widest.decibels <= most }
+}
+
 // Whether each part is given a stock item of its own kind, and each driver a polarity.
-fn fits(stock: [Item], layout: Layout, choice: Choice) -> Bool {
+pub fn fits(stock: [Item], layout: Layout, choice: Choice) -> Bool {
   choice.reversed.size == layout.drivers.size
     and choice.picks.size == layout.parts.size
     and every index, pick in choice.picks {

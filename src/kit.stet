@@ -41,8 +41,25 @@ pub fn Kit.stated(self) -> Build { List.filled(@parts.size, Shift.stated) }
 // The stated build, and then every combination of bottoms and tops. A part that doesn't vary stays
 // as stated, so no build is listed twice.
 pub fn Kit.builds(self) -> List<Build> {
+  claim result.size >= 1 and result[0] == @stated()
+  claim every build: Build {
+    if is_corner(build, @parts) { result.has(build) }
+  }
+
   var corners: List<Build> = [[]]
-  for part in @parts {
+  for done, part in @parts {
+    invariant every build: Build {
+      if is_corner(build, @parts[..done]) { corners.has(build) }
+    }
+
+    prove every build: Build {
+      if is_corner(build, @parts[..done + 1]) { corners.has(build[..done].list()) }
+    } by {
+      prove if is_corner(build, @parts[..done + 1]) {
+        is_corner(build[..done].list(), @parts[..done])
+      }
+    }
+
     corners = if part.varies() {
       extended(corners, :bottom) + extended(corners, :top)
     } else {
@@ -54,8 +71,30 @@ pub fn Kit.builds(self) -> List<Build> {
   [stated].list() + corners.filter(corner => corner != stated)
 }
 
-fn extended(builds: [Build], shift: Shift) -> List<Build> { builds.map(build => build + [shift]) }
+// Whether each part that has a tolerance is at one end of it.
+pub spec fn is_corner(build: [Shift], parts: [Part]) -> Bool {
+  build.size == parts.size
+    and every index, part in parts { (build[index] is :bottom | :top) == (part.percent > 0.0) }
+}
+
+fn extended(builds: [Build], shift: Shift) -> List<Build> {
+  claim every build: Build {
+    if build.last() == some(shift) and any start in builds { start == build[..build.size - 1] } {
+      result.has(build)
+    }
+  }
+
+  builds.map(build => build + [shift])
+}
 
 pub fn Kit.circuit(self, build: [Shift]) -> Circuit {
+  claim every stated: List<Component> {
+    if stated.size == @parts.size and every index, part in @parts {
+      build[index] is :stated and identical(stated[index], part.stated)
+    } {
+      identical(result, Circuit(@layout, stated))
+    }
+  }
+
   Circuit(@layout, List.filled_by(@parts.size, index => @parts[index].at(build[index])))
 }

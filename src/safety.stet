@@ -32,6 +32,16 @@ pub data Inspection { stated: Finding, worst: Finding, worst_build: Build }
 pub fn inspect_builds(bench: Bench, kit: Kit, builds: [Build], limit: Limit) -> Inspection {
   proved require bench.electrical.covers(limit.band)
 
+  claim identical(result.stated.limit, limit) and identical(result.worst.limit, limit)
+  claim limit.band.has(result.worst.lowest.hz)
+  claim if result.worst.is_met() {
+    result.stated.is_met() and every build in builds {
+      kit.circuit(build) returns _ and meets(bench, kit.circuit(build), limit)
+    }
+  }
+
+  claim result.worst.is_met() == every build in builds { passes(bench, kit, build, limit) }
+
   route = route_of(bench, limit.band)
   lowest =
     parallel.map(builds, build => inspect_along(bench, kit.circuit(build), limit, route).lowest)
@@ -43,20 +53,43 @@ pub fn inspect_builds(bench: Bench, kit: Kit, builds: [Build], limit: Limit) -> 
   }
 }
 
+// Whether inspecting this build finds nothing that breaks the limit.
+pub spec fn passes(bench: Bench, kit: Kit, build: Build, limit: Limit) -> Bool {
+  bench.electrical.covers(limit.band)
+    and kit.circuit(build) returns _
+    and route_of(bench, limit.band) returns _
+    and inspect_along(bench, kit.circuit(build), limit, route_of(bench, limit.band)) returns _
+    and inspect_along(bench, kit.circuit(build), limit, route_of(bench, limit.band)).is_met()
+}
+
 // A checkpoint, with the drivers' admittances there, which are the same for every build.
 data Stop { hz: F64, loads: List<Complex> }
 
+spec fn is_route(route: [Stop], bench: Bench, band: Band) -> Bool {
+  checkpoints(bench, band) returns _
+    and (every hz in checkpoints(bench, band) {
+      any stop in route { identical(stop.hz, hz) }
+    })
+    and every stop in route {
+      band.has(stop.hz)
+        and bench.electrical.has(stop.hz)
+        and bench.loads(stop.hz) returns _
+        and identical(stop.loads, bench.loads(stop.hz))
+    }
+}
+
 fn route_of(bench: Bench, band: Band) -> List<Stop> {
   proved require bench.electrical.covers(band)
+  claim is_route(result, bench, band)
 
   checkpoints(bench, band).map(hz => Stop { hz, loads: bench.loads(hz) })
 }
 
 // Looks for the lowest value in the limit's band: at each checkpoint, and then between them, since
 // a sharp resonance can be far deeper than the checkpoints beside it.
-fn inspect_along(bench: Bench, circuit: Circuit, limit: Limit, route: List<Stop>) -> Finding {
+fn inspect_along(bench: Bench, circuit: Circuit, limit: Limit, route: [Stop]) -> Finding {
   proved require bench.electrical.covers(limit.band)
-  proved require identical(route, route_of(bench, limit.band))
+  proved require is_route(route, bench, limit.band)
 
   claim identical(result.limit, limit) and limit.band.has(result.lowest.hz)
   claim if result.is_met() { meets(bench, circuit, limit) }
@@ -65,6 +98,11 @@ fn inspect_along(bench: Bench, circuit: Circuit, limit: Limit, route: List<Stop>
     hz: stop.hz,
     value: measure_with(circuit, limit.subject, stop.hz, stop.loads),
   })
+
+  prove every index, stop in route {
+    measure(bench, circuit, limit.subject, stop.hz) returns _
+      and identical(readings[index].value, measure(bench, circuit, limit.subject, stop.hz))
+  }
 
   var lowest = readings[lowest_of(readings)]
   for index in 0..readings.size {

@@ -44,6 +44,10 @@ pub type Scout {
 const probes_per_build_probe = 6
 
 pub fn Scout.new(bench: Bench, stock: [Item], layout: Layout) -> Scout {
+  claim identical(result.bench, bench)
+    and identical(result.stock, stock)
+    and identical(result.layout, layout)
+
   var probes = response.judged_frequencies(bench)
     .map(hz => Probe { hz, loads: bench.loads(hz), sounds: bench.sounds(hz) })
   for hz in bench.electrical.sweep(6.0) {
@@ -195,7 +199,7 @@ fn span(levels: [F64]) -> F64 {
 }
 
 // `hz` is the frequency that the circuit was last solved for.
-fn Scout.largest_shortfall(self, solved: Circuit, hz: F64) -> F64 {
+inline fn Scout.largest_shortfall(self, solved: Circuit, hz: F64) -> F64 {
   var largest = 0.0
   for limit in @bench.limits {
     if not limit.band.has(hz) { continue }

@@ -89,10 +89,10 @@ fn best_design(
 
   // Every run that the budget allows is made, and none ends with a flatter choice that the judge
   // would approve.
-  claim if result is :judged(_, :heuristic) {
+  claim if result is :judged(best, :heuristic) {
     every seed in 0..budget.runs {
       if search_once(Scout(bench, stock, layout), Shelf(stock, layout), seed) is some(lead) {
-        is_as_flat(result, design.judge(bench, stock, layout, lead.choice))
+        is_as_flat_as_choice(best, Scout(bench, stock, layout), lead.choice)
       }
     }
   }
@@ -105,17 +105,35 @@ fn best_design(
   }
 
   leads = parallel.filled_by(budget.runs, seed => search_once(fresh, shelf, seed))
-  :judged(follow_leads(leads.filter_map(lead => lead), shelf), :heuristic)
+  ended = leads.filter_map(lead => lead)
+  prove every run in leads {
+    if run is some(lead) {
+      any kept in ended { identical(kept, lead) }
+    }
+  }
+
+  :judged(follow_leads(fresh, shelf, ended), :heuristic)
 }
 
 // Where a run of the search ended. `hope` is its standing if the spot check overlooked nothing.
 data Lead { watcher: Scout, seed: Int, choice: Choice, hope: Standing }
+
+// Whether the lead is for this scout's inputs, and hopes for as much as an approval would give it.
+spec fn Lead.is_for(self, fresh: Scout) -> Bool {
+  identical(@watcher.bench, fresh.bench)
+    and identical(@watcher.stock, fresh.stock)
+    and identical(@watcher.layout, fresh.layout)
+    and design.fits(fresh.stock, fresh.layout, @choice)
+    and if approved_ripple(fresh, @choice) is some(ripple) { @hope.0 == 0 and @hope.1 <= ripple }
+}
 
 // With tolerances, a scout may need a dozen corrections, and starting again after each takes
 // minutes.
 const max_restarts = 2
 
 fn search_once(take watcher: Scout, shelf: Shelf, seed: Int) -> Lead? {
+  claim if result is some(lead) { lead.is_for(old watcher) }
+
   (bench, stock, layout) = (watcher.bench, watcher.stock, watcher.layout)
   var choice = try evolve.propose(watcher, shelf, seed), corrections = 0
   loop {
@@ -140,9 +158,27 @@ fn search_once(take watcher: Scout, shelf: Shelf, seed: Int) -> Lead? {
 
 // Judging thousands of builds can take longer than all the runs did, so a lead is only judged if it
 // could be the best.
-fn follow_leads(leads: [Lead], shelf: Shelf) -> Verdict {
+fn follow_leads(fresh: Scout, shelf: Shelf, leads: [Lead]) -> Verdict {
+  proved require every lead in leads { lead.is_for(fresh) }
+
+  claim if result is :approved(found) { found.is_sound(fresh.bench, fresh.stock, fresh.layout) }
+  claim every lead in leads { is_as_flat_as_choice(result, fresh, lead.choice) }
+
   var verdicts = List<Verdict>(), followed = List<Choice>()
-  for lead in leads.sorted_by(lead => lead.hope) {
+  in_order = leads.sorted_by(lead => lead.hope)
+  for done, lead in in_order {
+    invariant every verdict in verdicts {
+      if verdict is :approved(found) { found.is_sound(fresh.bench, fresh.stock, fresh.layout) }
+    }
+
+    invariant every choice in followed {
+      any verdict in verdicts { is_as_flat_as_choice(verdict, fresh, choice) }
+    }
+
+    invariant every earlier in in_order[..done] {
+      any verdict in verdicts { is_as_flat_as_choice(verdict, fresh, earlier.choice) }
+    }
+
     if followed.has(lead.choice) or verdicts.any(verdict => outdoes(verdict, lead.hope)) {
       continue
     }
@@ -156,10 +192,29 @@ fn follow_leads(leads: [Lead], shelf: Shelf) -> Verdict {
   verdicts.min_by(standing) else :incalculable
 }
 
+// If the judge approves the choice, the verdict has a design too, with no more ripple.
+spec fn is_as_flat_as_choice(verdict: Verdict, fresh: Scout, choice: Choice) -> Bool {
+  if approved_ripple(fresh, choice) is some(ripple) {
+    verdict is :approved(found) and found.flatness.ripple <= ripple
+  }
+}
+
+spec fn approved_ripple(fresh: Scout, choice: Choice) -> F64? {
+  if design.fits(fresh.stock, fresh.layout, choice)
+      and design.judge(fresh.bench, fresh.stock, fresh.layout, choice) returns _
+      and design.judge(fresh.bench, fresh.stock, fresh.layout, choice) is :approved(found) {
+    return found.flatness.ripple
+  }
+
+  none
+}
+
 fn outdoes(verdict: Verdict, hope: Standing) -> Bool {
-  (rank, decibels) = standing(verdict)
-  allowance = if verdict is :unsafe(_) { scout.negligible_decibels } else { 0.0 }
-  (rank, decibels - allowance) <= hope
+  if verdict is :unsafe(faults) {
+    return (1, largest_miss(faults) - scout.negligible_decibels) <= hope
+  }
+
+  standing(verdict) <= hope
 }
 
 fn has_at_most(shelf: Shelf, choices: Int) -> Bool {
@@ -191,8 +246,17 @@ fn settle(take watcher: Scout, take first: Choice?, propose: fn(Scout) -> Choice
     found.is_sound((old watcher).bench, (old watcher).stock, (old watcher).layout)
   }
 
+  claim if old first is some(choice) { is_as_flat_as_choice(result, old watcher, choice) }
+
   var proposal = first
   loop {
+    invariant identical(watcher.bench, (old watcher).bench)
+      and identical(watcher.stock, (old watcher).stock)
+      and identical(watcher.layout, (old watcher).layout)
+    invariant if old first is some(start) {
+      identical(proposal, old first) or approved_ripple(old watcher, start) is none
+    }
+
     choice = proposal else return :incalculable
     verdict = design.judge(watcher.bench, watcher.stock, watcher.layout, choice)
     :unsafe(faults) = verdict else return verdict

@@ -325,7 +325,7 @@ test "a lead that the judge refuses is searched again, and doesn't hide a safe o
     hope: (0, 0.0),
   })
 
-  expect follow_leads(leads, Shelf(stock, layout)) is :approved(found)
+  expect follow_leads(Scout(bench, stock, layout), Shelf(stock, layout), leads) is :approved(found)
     and ids(found, stock) == "more L C"
 }
 

@@ -14,6 +14,9 @@ pub data Gap { hz: F64, decibels: F64, loudest: Build, quietest: Build }
 pub data Difference { widest: Gap, hz: F64 }
 
 pub fn difference(bench: Bench, kit: Kit, builds: [Build], reversed: [Bool]) -> Difference {
+  claim bench.flatten.has(result.widest.hz)
+  claim are_within(bench, kit, builds, reversed, result.widest.decibels)
+
   gaps = parallel.map(tones(bench), tone => gap_at(tone, kit, builds, reversed))
   widest = gaps[highest_of(gaps.map(gap => gap.decibels))]
 
@@ -22,15 +25,61 @@ pub fn difference(bench: Bench, kit: Kit, builds: [Build], reversed: [Bool]) -> 
   Difference { widest, hz }
 }
 
+// Wherever ripple is judged, no build is louder than another by more than `decibels`.
+pub spec fn are_within(
+  bench: Bench,
+  kit: Kit,
+  builds: [Build],
+  reversed: [Bool],
+  decibels: F64,
+) -> Bool {
+  opaque
+  tones(bench) returns _
+    and every tone in tones(bench) { are_within_at(tone, kit, builds, reversed, decibels) }
+}
+
+spec fn are_within_at(
+  tone: Tone,
+  kit: Kit,
+  builds: [Build],
+  reversed: [Bool],
+  decibels: F64,
+) -> Bool {
+  every one in builds {
+    every other in builds {
+      level_at(tone, kit, one, reversed) returns _
+        and level_at(tone, kit, other, reversed) returns _
+        and not (level_at(tone, kit, one, reversed) - level_at(tone, kit, other, reversed)
+          > decibels)
+    }
+  }
+}
+
 fn gap_at(tone: Tone, kit: Kit, builds: [Build], reversed: [Bool]) -> Gap {
+  claim identical(result.hz, tone.hz)
+    and are_within_at(tone, kit, builds, reversed, result.decibels)
+
   levels = builds.map(build => level_at(tone, kit, build, reversed))
   loudest = highest_of(levels)
   quietest = highest_of(levels.map(level => -level))
+  proof span_is_widest(levels, levels[quietest], levels[loudest])
   Gap {
     hz: tone.hz,
     decibels: levels[loudest] - levels[quietest],
     loudest: builds[loudest],
     quietest: builds[quietest],
+  }
+}
+
+proof fn span_is_widest(levels: [F64], low: F64, high: F64) {
+  require low.is_nan() or high.is_nan() or every level in levels { low <= level <= high }
+  claim every one in levels {
+    every other in levels { not (one - other > high - low) }
+  } by {
+    if not (high - low).is_nan() {
+      prove not (one - other > high - other)
+      prove not (high - other > high - low)
+    }
   }
 }
 
@@ -63,6 +112,8 @@ fn level_at(tone: Tone, kit: Kit, build: Build, reversed: [Bool]) -> F64 {
 // NaN counts as the highest of all, so that it can't be passed over.
 fn highest_of(values: [F64]) -> Size {
   require values.size > 0
+  claim result < values.size
+  claim values[result].is_nan() or every value in values { value <= values[result] }
 
   var highest = 0
   for index, value in values {

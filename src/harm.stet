@@ -78,23 +78,7 @@ proof fn meeting_limits_is_safe(inputs: Inputs, circuit: Circuit) {
     }
   } by {
     points = safety.checkpoints(bench, limit.band)
-    prove every point in points {
-      safety.is_at_least(bench, circuit, limit.subject, point, limit.least)
-    }
 
     prove points.has(hz)
-    prove every point in points {
-      if point == hz { identical(point, hz) }
-    }
-
-    prove any point in points { identical(point, hz) }
-  }
-
-  prove every index, protection in job.protections {
-    every hz: F64 {
-      if bench.electrical.has(hz) and not (hz > protection.up_to) {
-        bench.limits[index + 1].band.has(hz)
-      }
-    }
   }
 }

@@ -54,10 +54,6 @@ pub fn Kit.builds(self) -> List<Build> {
 
     prove every build: Build {
       if is_corner(build, @parts[..done + 1]) { corners.has(build[..done].list()) }
-    } by {
-      prove if is_corner(build, @parts[..done + 1]) {
-        is_corner(build[..done].list(), @parts[..done])
-      }
     }
 
     corners = if part.varies() {

@@ -99,11 +99,6 @@ fn inspect_along(bench: Bench, circuit: Circuit, limit: Limit, route: [Stop]) ->
     value: measure_with(circuit, limit.subject, stop.hz, stop.loads),
   })
 
-  prove every index, stop in route {
-    measure(bench, circuit, limit.subject, stop.hz) returns _
-      and identical(readings[index].value, measure(bench, circuit, limit.subject, stop.hz))
-  }
-
   var lowest = readings[lowest_of(readings)]
   for index in 0..readings.size {
     if not is_dip(readings, index) { continue }

@@ -106,11 +106,6 @@ fn best_design(
 
   leads = parallel.filled_by(budget.runs, seed => search_once(fresh, shelf, seed))
   ended = leads.filter_map(lead => lead)
-  prove every run in leads {
-    if run is some(lead) {
-      any kept in ended { identical(kept, lead) }
-    }
-  }
 
   :judged(follow_leads(fresh, shelf, ended), :heuristic)
 }
@@ -250,9 +245,6 @@ fn settle(take watcher: Scout, take first: Choice?, propose: fn(Scout) -> Choice
 
   var proposal = first
   loop {
-    invariant identical(watcher.bench, (old watcher).bench)
-      and identical(watcher.stock, (old watcher).stock)
-      and identical(watcher.layout, (old watcher).layout)
     invariant if old first is some(start) {
       identical(proposal, old first) or approved_ripple(old watcher, start) is none
     }

@@ -76,10 +76,7 @@ proof fn span_is_widest(levels: [F64], low: F64, high: F64) {
   claim every one in levels {
     every other in levels { not (one - other > high - low) }
   } by {
-    if not (high - low).is_nan() {
-      prove not (one - other > high - other)
-      prove not (high - other > high - low)
-    }
+    if not (high - low).is_nan() { prove not (one - other > high - other) }
   }
 }
 

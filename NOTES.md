@@ -17,6 +17,7 @@ None.
 8. No driver goes without a limit on its bass unless I said so by name.
 9. An unwrapped phase is followed as I wrote it.
 10. No two builds of my design differ by more than the report says, or than my `match` allows.
+11. No design gives a pinned part any item but the one that I named.
 
 ## Other rules that a user would notice
 - The limits are judged where every driver's impedance was measured, and flatness where every
@@ -56,7 +57,16 @@ None.
 - A build whose sound cancels exactly breaks any `match`. With no `match` it doesn't reject the
   choice, and "Worst builds" says which figures can't be calculated.
 - A tighter tolerance earns a choice nothing once it passes, even against one that's equally flat.
+- Pinned parts have first call on the stock, and the other parts share what's left. A layout whose
+  pins need more of an item than there is for two speakers is rejected, and the job goes on. The
+  first such item in the layout is named, ahead of any kind of part that's short.
+- A layout is held to the limits even if all of its parts are pinned, so one that breaks a limit gets
+  no curves. Pinned parts count toward the 16 that tolerances allow.
+- In counting a layout's choices, an unpinned part has every item of its kind that there's a pair
+  of, even one that the pins use up.
+- `use` only pins when it follows a part's two nodes, so a node or a part may still be named `use`.
 - Layouts are alternatives, so each may use the whole stock. Ties keep the job's order.
 - A layout has to connect every driver once, and a node that no current can flow through is refused
   as a likely typo.
-- Names in job.txt, including those of files, are single words.
+- Names in job.txt, including those of files, are single words. So a stock id with a space in it
+  can't be pinned, and nor can one with a `#`, which starts a comment even there.

@@ -3,6 +3,7 @@ import io
 import ./bench { Bench, Driver }
 import ./curve { Curve, Quantity }
 import ./job { Job }
+import ./layout { Layout }
 import ./mistake { Mistake }
 import ./stock { Item }
 
@@ -58,6 +59,10 @@ pub fn load(folder: Path) -> Inputs {
   stock_text = read_file(folder, stock_file)
   listed = stock.parse(stock_text) catch e { fail locate(stock_file, e) }
   check_tolerances(parsed, listed.has_tolerances) catch e { fail locate(job_file, e) }
+  for layout in parsed.layouts {
+    check_pins(layout, listed.items) catch e { fail locate(job_file, e) }
+  }
+
   drivers = parsed.drivers.map(files => Driver {
     name: files.name,
     loudness: read_curve(folder, files.loudness, :loudness),
@@ -84,6 +89,21 @@ fn check_tolerances(job: Job, has_tolerances: Bool) {
       fail Mistake {
         message: "{layout.name} has {layout.parts.size} parts, and a layout can have at most "
           + "{max_parts_with_tolerances} when {stock_file} has a tolerance column",
+      }
+    }
+  }
+}
+
+// Having too few of an item isn't a mistake. It only rejects that layout, like any other shortage.
+fn check_pins(layout: Layout, items: [Item]) {
+  for part in layout.parts {
+    pin = part.pin else continue
+    item = items.first_where(listed => listed.id == pin.id)
+      else fail Mistake { line: pin.line, message: "{pin.id} isn't an id in {stock_file}" }
+    if item.component.kind != part.kind {
+      fail Mistake {
+        line: pin.line,
+        message: "{part.name} is a {part.kind.name}, but {pin.id} is a {item.component.kind.name}",
       }
     }
   }

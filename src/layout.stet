@@ -11,7 +11,10 @@ pub const amp: Node = 1
 // With normal polarity, a driver's + terminal is at `from`.
 pub data Ends { from: Node, to: Node }
 
-pub data Part { name: Text, kind: Kind, ends: Ends }
+// The stock id that a part has to be, and the line of the job that says so.
+pub data Pin { id: Text, line: Int }
+
+pub data Part { name: Text, kind: Kind, ends: Ends, pin: Pin? = none }
 
 // `drivers` is in the order that the job declares them.
 pub type Layout {
@@ -20,6 +23,8 @@ pub type Layout {
   pub readonly parts: List<Part> = [],
   pub readonly drivers: List<Ends> = [],
 }
+
+const expected_line = "expected coil, capacitor, resistor or connect, and then a name and two nodes"
 
 // `heading` is the line that says `layout NAME`, and `body` is the lines below it.
 pub fn Layout.parse(heading: Statement, body: [Statement], driver_names: [Text]) -> Layout {
@@ -40,17 +45,18 @@ pub fn Layout.parse(heading: Statement, body: [Statement], driver_names: [Text])
         if connected.has(driver) { fail statement.mistake("{driver} is connected twice") }
         connected[driver] = layout.add_ends(statement)
       }
-      [word, part_name, _, _] if Kind.from_name(word) is some(kind) => {
+      ["connect", _, _, _, "use", ..] =>
+        fail statement.mistake("only a part can be pinned, so a connect line can't have `use`")
+      [word, part_name, _, _, ..] if Kind.from_name(word) is some(kind) => {
         if layout.parts.any(part => part.name == part_name) {
           fail statement.mistake("two parts are named {part_name}")
         }
 
+        pin = pin_of(statement)
         ends = layout.add_ends(statement)
-        layout.parts.push(Part { name: part_name, kind, ends })
+        layout.parts.push(Part { name: part_name, kind, ends, pin })
       }
-      else => fail statement.mistake(
-        "expected coil, capacitor, resistor or connect, and then a name and two nodes"
-      )
+      else => fail statement.mistake(expected_line)
     }
   }
 
@@ -64,6 +70,16 @@ pub fn Layout.parse(heading: Statement, body: [Statement], driver_names: [Text])
   }
 
   layout
+}
+
+// Reads what follows a part's two nodes.
+fn pin_of(statement: Statement) -> Pin? {
+  match statement.words[4..] {
+    [] => none
+    ["use", id] => Pin { id, line: statement.line }
+    ["use", ..] => fail statement.mistake("expected just one stock id after `use`")
+    else => fail statement.mistake(expected_line)
+  }
 }
 
 fn Layout.add_ends(edit self, statement: Statement) -> Ends {

@@ -45,3 +45,26 @@ test "a node that carries no current is refused" {
   )
   expect refusal("{direct}; {stray}") == "1: in trial, no current can flow through node x"
 }
+
+test "a part's line may end with a pin" {
+  layout = parse("{direct}; coil L amp a use OLD  # the original; coil M a ground")
+  expect layout.parts.map(part => part.pin) == [Pin { id: "OLD", line: 4 }, none]
+}
+
+test "a part, a node or a stock id may be named use" {
+  layout = parse(
+    "coil use amp use; coil L use ground use use; connect low use ground; connect high amp use"
+  )
+  expect layout.nodes == ["ground", "amp", "use"]
+  expect layout.parts.map(part => part.pin) == [none, Pin { id: "use", line: 3 }]
+}
+
+test "a pin is the word use and one id, on a part's line" {
+  expect refusal("coil L amp a use {each("", "# OLD", "OLD COIL", "A use B")}")
+    == "2: expected just one stock id after `use`"
+  expect refusal("connect low amp ground use {each("", "OLD", "A B")}")
+    == "2: only a part can be pinned, so a connect line can't have `use`"
+  expect refusal(
+    each("coil L amp a OLD", "coil L amp a USE OLD", "coil L amp use OLD", "diode D amp a use OLD")
+  ) == "2: expected coil, capacitor, resistor or connect, and then a name and two nodes"
+}

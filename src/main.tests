@@ -345,9 +345,13 @@ test "two drivers may be unprotected, and every impedance file equally short" wi
 // The rows have an id, a value, a resistance, a count and a tolerance, with semicolons between
 // them.
 fn with_tolerances(job: Str, rows: Str, scene: fn()) {
+  with_stock(job, "id,value,resistance,count,tolerance\n" + rows.replace("; ", "\n"), scene)
+}
+
+fn with_stock(job: Str, stock: Str, scene: fn()) {
   with_job(() => {
     write_file("job/job.txt", job)
-    write_file("job/stock.csv", "id,value,resistance,count,tolerance\n" + rows.replace("; ", "\n"))
+    write_file("job/stock.csv", stock)
     write_file("job/woofer.frd", "20 90 0\n20000 90 0")
     write_file("job/tweeter.frd", "20 90 0\n20000 90 0")
     write_file("job/woofer.zma", "20 8 0\n170 6.5 0\n1000 8 0\n20000 9 0")
@@ -461,5 +465,74 @@ test "a rejection lists the limits that the worst builds break, and then match" 
       stdout: rejected_report.utf8_lossy(),
       stderr: "crossover: every layout was rejected\n",
     }
+  })
+}
+
+const kept_stock = """
+  id,value,resistance,count
+  L068,0.68 mH,0.2,8
+  L100,1 mH,0.2,8
+  L150,1.5 mH,0.3,8
+  OLD,2.2 mH,0.4,8
+  C33,3.3 uF,,8
+  C47,4.7 uF,,8
+  C68,6.8 uF,,8
+  C100,10 uF,0.1,8
+  """
+
+// The first layout's heading is on line 8.
+fn job_of(layouts: [Text]) -> Text {
+  settings = """
+    amplifier 3 ohm
+    flatten 100 to 16000 Hz
+    driver woofer woofer.frd woofer.zma
+    driver tweeter tweeter.frd tweeter.zma
+    protect tweeter by 12 dB up to 300 Hz
+    unprotected woofer
+    """
+  "{settings}\n\n{layouts.join("\n\n")}\n"
+}
+
+// Each part's parameter is what ends its line.
+fn first_order(name: Str, l1: Str = "", c1: Str = "") -> Text {
+  """
+    layout {name}
+      coil L1 amp w {l1}
+      connect woofer w ground
+      capacitor C1 amp t {c1}
+      connect tweeter t ground
+    """
+}
+
+fn second_order(name: Str, l1: Str = "", c1: Str = "", c2: Str = "", l2: Str = "") -> Text {
+  """
+    layout {name}
+      coil L1 amp w {l1}
+      capacitor C1 w ground {c1}
+      connect woofer w ground
+      capacitor C2 amp t {c2}
+      coil L2 t ground {l2}
+      connect tweeter t ground
+    """
+}
+
+test "a pin's id has to be in the stock list exactly as written" with scenarios {
+  id = each("old", "OL", "OLDER")
+  with_stock(job_of([first_order("first-order", l1: "use {id}")]), kept_stock, () => {
+    expect run_command("job") == refused("job.txt:9: {id} isn't an id in stock.csv")
+  })
+}
+
+test "a pin of the wrong kind is refused, even in a layout that wouldn't win" with scenarios {
+  job = job_of([second_order("second-order"), first_order("first-order", c1: "use L100")])
+  with_stock(job, kept_stock, () => {
+    expect run_command("job") == refused("job.txt:19: C1 is a capacitor, but L100 is a coil")
+  })
+}
+
+test "a driver can't be pinned" with scenarios {
+  with_stock(job_of([first_order("first-order", l1: "use OLD") + " use C47"]), kept_stock, () => {
+    expect run_command("job")
+      == refused("job.txt:12: only a part can be pinned, so a connect line can't have `use`")
   })
 }

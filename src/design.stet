@@ -150,12 +150,15 @@ pub spec fn Design.has_sound_builds(self, bench: Bench, kit: Kit) -> Bool {
     and if bench.max_gap is some(most) { @difference.widest.decibels <= most }
 }
 
-// Whether each part is given a stock item of its own kind, and each driver a polarity.
+// Whether each part is given a stock item of its own kind, which is the one that any pin names, and
+// each driver a polarity.
 pub fn fits(stock: [Item], layout: Layout, choice: Choice) -> Bool {
   choice.reversed.size == layout.drivers.size
     and choice.picks.size == layout.parts.size
     and every index, pick in choice.picks {
-      pick < stock.size and stock[pick].component.kind == layout.parts[index].kind
+      pick < stock.size
+        and stock[pick].component.kind == layout.parts[index].kind
+        and layout.parts[index].allows(stock[pick].id)
     }
 }
 

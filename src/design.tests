@@ -39,6 +39,13 @@ test "a part of the wrong kind doesn't fit" {
   expect not fits(stock, layout_of(first_order), Choice { picks: [1, 0], reversed: [false, false] })
 }
 
+test "a pinned part doesn't fit another item, even one with the same figures" {
+  stock = stock_of("twin,0.64 mH,0.01,2; OLD,0.64 mH,0.01,2; C,10 uF,,2")
+  layout = layout_of(first_order.replace("amp w", "amp w use OLD"))
+  expect fits(stock, layout, Choice { picks: [1, 2], reversed: [false, false] })
+  expect not fits(stock, layout, Choice { picks: [0, 2], reversed: [false, false] })
+}
+
 test "a safe design whose sound cancels exactly isn't approved" {
   bench =
     bench_of("amplifier 4 ohm; flatten 100 to 10000 Hz; protect tweeter by 12 dB up to 400 Hz")

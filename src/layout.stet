@@ -16,6 +16,10 @@ pub data Pin { id: Text, line: Int }
 
 pub data Part { name: Text, kind: Kind, ends: Ends, pin: Pin? = none }
 
+pub fn Part.allows(self, id: Str) -> Bool {
+  if @pin is some(pin) { pin.id == id } else { true }
+}
+
 // `drivers` is in the order that the job declares them.
 pub type Layout {
   pub readonly name: Text,

@@ -536,3 +536,31 @@ test "a driver can't be pinned" with scenarios {
       == refused("job.txt:12: only a part can be pinned, so a connect line can't have `use`")
   })
 }
+
+test "a layout is rejected if there's too little of a pinned item for both speakers"
+    with scenarios {
+  (count, l2, needs) = each(
+    (0, "", "1 coil pinned to OLD, and the stock has enough for 0"),
+    (1, "", "1 coil pinned to OLD, and the stock has enough for 0"),
+    (3, "use OLD", "2 coils pinned to OLD, and the stock has enough for 1"),
+  )
+  kept = second_order("kept", l1: "use OLD", l2: l2)
+  with_stock(job_of([kept]), kept_stock.replace("0.4,8", "0.4,{count}"), () => {
+    alone = run_command("job")
+    expect alone.exit_code == 1
+    expect alone.stdout.ends_with("first\n  kept  rejected: each speaker needs {needs} each\n")
+
+    write_file("job/job.txt", job_of([kept, first_order("fresh")]))
+    with_rival = run_command("job")
+    expect with_rival.exit_code == 0 and with_rival.stdout.contains("two speakers: fresh\n")
+  })
+}
+
+test "a crossover that's all pinned is still held to the limits" with scenarios {
+  job = job_of([first_order("as-found", l1: "use OLD", c1: "use C100")])
+  with_stock(job.replace("by 12 dB", "by 20 dB"), kept_stock, () => {
+    result = run_command("job")
+    expect result.exit_code == 1
+    expect result.stdout.ends_with("bass at tweeter is cut by 16.53 dB at 300 Hz (limit 20 dB)\n")
+  })
+}

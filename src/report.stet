@@ -8,6 +8,7 @@ import ./fault { Fault }
 import ./folder { Inputs }
 import ./safety { Finding }
 import ./search { Entry, Outcome }
+import ./shelf { Shortage }
 import ./spread { Difference }
 import ./stock { Item }
 
@@ -59,14 +60,17 @@ fn layouts(bench: Bench, ranking: [Entry]) -> Text {
 
 fn summary(bench: Bench, outcome: Outcome) -> List<Text> {
   match outcome {
-    :short(shortage) => [
-      "rejected: each speaker needs {shortage.needed.with_noun(shortage.kind.name, "{shortage.kind.name}s")}, "
-        + "and the stock has enough for {shortage.available} each",
-    ]
+    :short(shortage) => ["rejected: {describe_shortage(shortage)}"]
     :judged(verdict, :exhaustive) => verdict_lines(bench, verdict, "every choice tried")
     :judged(verdict, :heuristic) =>
       verdict_lines(bench, verdict, "searched, not every choice tried")
   }
+}
+
+fn describe_shortage(shortage: Shortage) -> Text {
+  parts = shortage.needed.with_noun(shortage.kind.name, "{shortage.kind.name}s")
+  pin = if shortage.pinned_id is some(id) { " pinned to {id}" } else { "" }
+  "each speaker needs {parts}{pin}, and the stock has enough for {shortage.available} each"
 }
 
 fn verdict_lines(bench: Bench, verdict: Verdict, method: Str) -> List<Text> {

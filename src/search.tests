@@ -29,7 +29,7 @@ test "an item isn't used twice if there are only three" {
 test "says which kind of part is short" {
   stock = stock_of("L,1 mH,0.1,4; A,5 uF,,3; B,6 uF,,1; C,7 uF,,1")
   expect best_design(bench_of(settings), stock, layout_of(second_order))
-    is :short(Shortage { kind: :capacitor, needed: 2, available: 1 })
+    is :short(Shortage { kind: :capacitor, needed: 2, available: 1, pinned_id: none })
 }
 
 test "the flattest choice gives way when it's unsafe at one narrow spot" {

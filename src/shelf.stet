@@ -5,25 +5,55 @@ import ./layout { Layout }
 import ./shopping { speakers }
 import ./stock { Item }
 
-// `needed` and `available` count the parts of one speaker.
-pub data Shortage { kind: Kind, needed: Int, available: Int }
+// `needed` and `available` count the parts of one speaker. With a `pinned_id`, they're about just
+// that item, and not its whole kind.
+pub data Shortage { kind: Kind, needed: Int, available: Int, pinned_id: Text? = none }
+
+// A pinned part's position in the layout, and its item's position in the stock list.
+data Reservation { part: Size, item: Size }
 
 // `options` has each part's possible positions in the stock list, in order of value.
-pub type Shelf { stock: [Item], pub readonly options: List<List<Size>>, pub readonly drivers: Size }
+pub type Shelf {
+  stock: [Item],
+  reservations: List<Reservation>,
+  pub readonly options: List<List<Size>>,
+  pub readonly drivers: Size,
+}
 
 // Fails if no choice at all could be built twice.
 pub fn Shelf.new(stock: [Item], layout: Layout) -> Shelf {
+  reservations = reserve(stock, layout)
   for kind in Kind.all {
     needed = layout.parts.count(part => part.kind == kind)
     available = pairs_of(stock, kind).sum(item => min(stock[item].count / speakers, needed))
     if available < needed { fail Shortage { kind, needed, available } }
   }
 
-  Shelf {
-    stock,
-    options: layout.parts.map(part => pairs_of(stock, part.kind)),
-    drivers: layout.drivers.size,
+  var options = layout.parts.map(part => pairs_of(stock, part.kind))
+  for held in reservations { options[held.part] = [held.item] }
+  Shelf { stock, reservations, options, drivers: layout.drivers.size }
+}
+
+// Fails if the pins alone need more of an item than there is.
+fn reserve(stock: [Item], layout: Layout) -> List<Reservation> {
+  var reservations = List<Reservation>()
+  for index, part in layout.parts {
+    pin = part.pin else continue
+    item = stock.find_where(listed => listed.id == pin.id)
+      else panic("a pin that isn't in the stock list is refused")
+    reservations.push(Reservation { part: index, item })
   }
+
+  for held in reservations {
+    item = stock[held.item]
+    needed = reservations.count(other => other.item == held.item)
+    available = item.count / speakers
+    if available < needed {
+      fail Shortage { kind: item.component.kind, needed, available, pinned_id: item.id }
+    }
+  }
+
+  reservations
 }
 
 fn pairs_of(stock: [Item], kind: Kind) -> List<Size> {
@@ -77,7 +107,8 @@ pub fn Shelf.dials_for(self, choice: Choice) -> List<Size> {
   dials
 }
 
-// Wherever an earlier part has used up an item, turns the dial to the nearest item that's left.
+// Wherever earlier or pinned parts have used up an item, turns the dial to the nearest one that's
+// left.
 pub fn Shelf.nearest_in_stock(self, take dials: List<Size>) -> List<Size> {
   var turned = dials, picks = List<Size>()
   for part, items in @options {
@@ -95,6 +126,8 @@ pub fn Shelf.nearest_in_stock(self, take dials: List<Size>) -> List<Size> {
   turned
 }
 
+// Whether the next part can have this item, and still leave enough for the pinned parts after it.
 fn Shelf.has_spare(self, picks: [Size], item: Size) -> Bool {
-  picks.count(pick => pick == item) < @stock[item].count / speakers
+  reserved = @reservations.count(held => held.part > picks.size and held.item == item)
+  picks.count(pick => pick == item) + reserved < @stock[item].count / speakers
 }

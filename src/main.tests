@@ -564,3 +564,103 @@ test "a crossover that's all pinned is still held to the limits" with scenarios 
     expect result.stdout.ends_with("bass at tweeter is cut by 16.53 dB at 300 Hz (limit 20 dB)\n")
   })
 }
+
+const kept_coil_report: [u8] = embed "../test/kept_coil.out"
+
+test "the wiring marks a pinned part, and not another that's given the same item" with scenarios {
+  job = job_of([second_order("second-order", l1: "use OLD  # the original coil")])
+  with_stock(job, kept_stock, () => {
+    expect run_command("job") == CommandResult { stdout: kept_coil_report.utf8_lossy() }
+  })
+}
+
+const all_pinned_report: [u8] = embed "../test/all_pinned.out"
+
+test "with every part pinned, the polarity is still chosen" with scenarios {
+  job = job_of([second_order("as-found", "use L150", "use C68", "use C47", "use L100")])
+  with_stock(job, kept_stock, () => {
+    expect run_command("job") == CommandResult { stdout: all_pinned_report.utf8_lossy() }
+  })
+}
+
+const pinned_tolerances_report: [u8] = embed "../test/pinned_tolerances.out"
+
+test "a pinned part has its item's resistance and tolerance" with scenarios {
+  job = job_of([second_order("second-order", c2: "use FILM", l2: "use L100")])
+  rows = "L100,1 mH,0.2,8,5%; L128,1.28 mH,0.2,8,5%; FILM,4.7 uF,,8,2%; OLD,4.7 uF,0.3,8,10%; "
+    + "C39,3.9 uF,,8,5%"
+  with_tolerances("match 3 dB\n{job}", rows, () => {
+    expect run_command("job") == CommandResult { stdout: pinned_tolerances_report.utf8_lossy() }
+  })
+}
+
+const realistic_drivers = embed "../test/drivers/"
+
+fn write_realistic_drivers() {
+  for (name, bytes) in realistic_drivers { write_file("job/{name}", bytes) }
+}
+
+const pins_per_layout_report: [u8] = embed "../test/pins_per_layout.out"
+
+test "a pin holds in its own layout alone, and doesn't affect the ranking" with scenarios {
+  job = job_of([
+    second_order("kept", l1: "use OLD"),
+    second_order("fresh"),
+    first_order("simple", c1: "use C33"),
+  ])
+  with_stock(job, kept_stock, () => {
+    write_realistic_drivers()
+    expect run_command("job") == CommandResult { stdout: pins_per_layout_report.utf8_lossy() }
+  })
+}
+
+const pinned_third_order = """
+  layout third-order
+    coil L1 amp w use L100
+    capacitor C1 w damp
+    resistor R1 damp ground use R047
+    connect woofer w ground
+    resistor R2 amp pad use R010
+    capacitor C2 pad middle
+    coil L2 middle ground use L033
+    capacitor C3 middle t use C150
+    connect tweeter t ground
+  """
+
+const third_order_stock = """
+  id,value,resistance,count
+  L015,0.15 mH,0.18,8
+  L022,0.22 mH,0.19,8
+  L027,0.27 mH,0.20,8
+  L033,0.33 mH,0.22,8
+  L039,0.39 mH,0.23,8
+  L047,0.47 mH,0.24,8
+  L068,0.68 mH,0.29,8
+  L100,1 mH,0.35,8
+  L120,1.2 mH,0.39,8
+  L150,1.5 mH,0.45,8
+  C033,3.3 uF,,8
+  C047,4.7 uF,,8
+  C056,5.6 uF,,8
+  C068,6.8 uF,,8
+  C082,8.2 uF,,8
+  C100,10 uF,,8
+  C120,12 uF,,8
+  C150,15 uF,,8
+  C180,18 uF,,8
+  C220,22 uF,,8
+  R010,1 ohm,,8
+  R022,2.2 ohm,,8
+  R033,3.3 ohm,,8
+  R047,4.7 ohm,,8
+  R068,6.8 ohm,,8
+  """
+
+const pinned_third_order_report: [u8] = embed "../test/pinned_third_order.out"
+
+test "pins bring a layout within the choices that are tried in full" with scenarios {
+  with_stock(job_of([pinned_third_order]), third_order_stock, () => {
+    write_realistic_drivers()
+    expect run_command("job") == CommandResult { stdout: pinned_third_order_report.utf8_lossy() }
+  })
+}

@@ -141,9 +141,10 @@ fn wiring(inputs: Inputs, found: Design) -> Text {
   var rows: List<List<Text>> = [["amplifier", "", "+ to amp, - to ground"]]
   for index, part in found.layout.parts {
     item = inputs.stock[found.choice.picks[index]]
+    mark = if part.pin is none { "" } else { ", pinned" }
     rows.push([
       part.name,
-      "{item.label} ({item.id})",
+      "{item.label} ({item.id}{mark})",
       "{nodes[part.ends.from]} to {nodes[part.ends.to]}",
     ])
   }

@@ -370,3 +370,61 @@ test "with tolerances, it matches judging every choice" (
     expect standing(shown) <= (rank, decibels + if shown is :approved(_) { 1e-9 } else { 0.01 })
   }
 }
+
+type Capacitor = Int where 1 <= it <= 3  // A position in the stock list, after the coil.
+type ScantCount = Int where 1 <= it <= 6
+
+// The stock is scant, so pinned and unpinned parts often want the same item.
+test "with pins, it matches judging every choice that keeps them" (
+  values: [Step; 3],
+  counts: [ScantCount; 3],
+  pins: [Capacitor?; 3],
+  cut: Step,
+) {
+  set_time_limit(120s)
+  bench = bench_of(
+    "amplifier 3 ohm; flatten 800 to 1600 Hz; protect tweeter by {F64(cut) / 2.0} dB up to 750 Hz",
+    driver_of("woofer", "700 88 0; 900 90 -20; 1600 84 -120", "700 6 5; 1600 14 40"),
+    driver_of("tweeter", "700 80 150; 900 92 60; 1600 91 0", "700 15 0; 1600 6 -5"),
+  )
+  rows = List.filled_by(3, index => "K{index + 1},{values[index] * 2} uF,,{counts[index]}")
+  stock = stock_of("L,1 mH,0.3,2; {rows.join(";")}")
+  endings = pins.map(pin => pin.map(item => "use K{item}") else "")
+  layout = layout_of(
+    "coil L1 amp w; capacitor C1 w ground {endings[0]}; connect woofer w ground; "
+      + "capacitor C2 amp t {endings[1]}; capacitor C3 t ground {endings[2]}; connect tweeter t ground"
+  )
+
+  var standings = List<Standing>()
+  for code in 0..54 {
+    capacitors = [code % 3 + 1, code / 3 % 3 + 1, code / 9 % 3 + 1]
+    if not keeps(capacitors.map(item => Size(item)), pins) { continue }
+    choice = Choice {
+      picks: [0, capacitors[0], capacitors[1], capacitors[2]],
+      reversed: [false, code >= 27],
+    }
+
+    verdict = design.judge(bench, stock, layout, choice)
+    if verdict is not :out_of_stock { standings.push(standing(verdict)) }
+  }
+
+  for budget in [Budget.for_effort(1), heuristic_only] {
+    outcome = best_design(bench, stock, layout, budget)
+    expect (outcome is :short(_)) == standings.is_empty()
+    :judged(shown, _) = outcome else continue
+    if shown is :approved(found) { expect keeps(found.choice.picks[1..], pins) }
+    for (rank, decibels) in standings {
+      expect standing(shown) <= (rank, decibels + if shown is :approved(_) { 1e-9 } else { 0.01 })
+    }
+  }
+}
+
+fn keeps(picks: [Size], pins: [Capacitor?]) -> Bool {
+  every index, pin in pins { pin is none or pin == some(picks[index]) }
+}
+
+test "a pinned part counts as one option toward the choices that are tried in full" {
+  layout = layout_of(second_order.replace("amp w", "amp w use L2"))
+  shelf = Shelf(graded_stock(2), layout)
+  expect has_at_most(shelf, 7 * 7 * 7 * 2) and not has_at_most(shelf, 7 * 7 * 7 * 2 - 1)
+}

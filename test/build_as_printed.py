@@ -72,7 +72,7 @@ def check(folder, most_ripple=0.5):
     report = subprocess.check_output([os.environ["PROGRAM"], folder], text=True)
     job = (folder / "job.txt").read_text()
     stock = {item["id"]: item for item in csv.DictReader((folder / "stock.csv").open())}
-    parts = re.findall(r"\((\S+)\) +(\S+) to (\S+)\n", report)
+    parts = re.findall(r"\((\S+)(?:, pinned)?\) +(\S+) to (\S+)\n", report)
     drivers = re.findall(r"(\S+) +\S+ polarity +\+ to (\S+), - to (\S+)", report)
     loudness = {n: Curve(folder / f"{n}.frd", lambda db: 10 ** (db / 20)) for n, _, _ in drivers}
     impedance = {n: Curve(folder / f"{n}.zma", float) for n, _, _ in drivers}
@@ -91,6 +91,10 @@ def check(folder, most_ripple=0.5):
     bought = {item: int(count) for count, item in re.findall(r"\n +(\d+)  (\S+)", shopping)}
     assert parts and bought == Counter(item for item, _, _ in parts * 2)
     assert all(count <= int(stock[item]["count"]) for item, count in bought.items())
+
+    winner = job.split(f"layout {shopping.split()[3]}\n")[1].split("layout ")[0]
+    pins = re.findall(r"(\S+) +\S+ +\S+ +use (\S+)", winner)
+    assert pins == re.findall(r"\n  (\S+) .*\((\S+), pinned\)", report)
 
     frequencies = {20 * 1000 ** (i / 2000) for i in range(2001)}
     frequencies.update(hz for curve in impedance.values() for hz in curve.hz)
@@ -219,6 +223,16 @@ def with_tolerances(source, folder, setting):
     return folder
 
 
+def with_pins(source, folder, **pins):
+    """Copies a job, and pins the parts with these names in each of its layouts."""
+    shutil.copytree(source, folder)
+    job = (source / "job.txt").read_text()
+    for part, item in pins.items():
+        job = re.sub(rf"(?m)^ *\w+ +{part} .*", rf"\g<0> use {item}", job)
+    (folder / "job.txt").write_text(job)
+    return folder
+
+
 if __name__ == "__main__":
     check(EXAMPLE)
     check(with_tolerances(EXAMPLE, Path("matched"), "match 1.5 dB"), most_ripple=0.6)
@@ -226,3 +240,9 @@ if __name__ == "__main__":
     check(Path("distant"))
     write_large_job(Path("large"))
     assert "REVERSED" in check(Path("large")), "a reversed driver should be among those checked"
+
+    # There's just one pair of C180, and C1 is given it when nothing is pinned.
+    kept = with_pins(EXAMPLE, Path("kept"), L1="L220", C3="C180")
+    assert check(kept, most_ripple=0.6).count("pinned") == 2
+    check(with_tolerances(kept, Path("kept-matched"), "match 2 dB"), most_ripple=0.75)
+    check(with_pins(Path("large"), Path("large-kept"), L1="L220", C5="C056", R4="R100"))

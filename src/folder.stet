@@ -22,7 +22,10 @@ pub fn load(folder: Path) -> Inputs {
   // The job, the stock and each driver's curves come from the files that should hold them.
   claim if succeeds {
     any read_file(_, name) returned text {
-      name == job_file and result.job.obeys(text) and result.job.forgets_no_driver(text)
+      name == job_file
+        and result.job.obeys(text)
+        and result.job.forgets_no_driver(text)
+        and result.job.keeps_pins(text)
     }
   }
 

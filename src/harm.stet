@@ -40,11 +40,25 @@ spec fn is_safe(inputs: Inputs, circuit: Circuit) -> Bool {
   }
 }
 
+pub spec fn swaps_no_pinned_part(inputs: Inputs, layout: Layout, found: Design) -> Bool {
+  opaque
+  picks = found.choice.picks
+  identical(found.layout, layout)
+    and picks.size == layout.parts.size
+    and every index, part in layout.parts {
+      if part.pin is some(pin) {
+        picks[index] < inputs.stock.size and inputs.stock[picks[index]].id == pin.id
+      }
+    }
+}
+
 pub proof fn sound_designs_are_harmless(inputs: Inputs) {
   require inputs.bench.is_for(inputs.job)
   claim every layout in inputs.job.layouts {
     every found: Design {
-      if found.is_sound(inputs.bench, inputs.stock, layout) { is_harmless(inputs, found) }
+      if found.is_sound(inputs.bench, inputs.stock, layout) {
+        is_harmless(inputs, found) and swaps_no_pinned_part(inputs, layout, found)
+      }
     }
   } by {
     sound_is_harmless(inputs, layout, found)
@@ -54,6 +68,7 @@ pub proof fn sound_designs_are_harmless(inputs: Inputs) {
 proof fn sound_is_harmless(inputs: Inputs, layout: Layout, found: Design) {
   require inputs.bench.is_for(inputs.job), found.is_sound(inputs.bench, inputs.stock, layout)
   claim is_harmless(inputs, found)
+  claim swaps_no_pinned_part(inputs, layout, found)
 
   kit = Kit(inputs.stock, layout, found.choice.picks)
   meeting_limits_is_safe(inputs, design.circuit_of(inputs.stock, layout, found.choice))

@@ -34,6 +34,25 @@ pub spec fn Job.forgets_no_driver(self, text: Str) -> Bool {
   }
 }
 
+// Whether each layout has every pin that's written under its name in this text.
+pub spec fn Job.keeps_pins(self, text: Str) -> Bool {
+  every layout in @layouts { has_its_pins(layout, statement.split(text)) }
+}
+
+spec fn has_its_pins(layout: Layout, lines: [Statement]) -> Bool {
+  every start in 0..lines.size { has_pins_below(layout, lines, start) }
+}
+
+// If the line at `start` is this layout's heading, the layout has each pin down to the next
+// heading.
+spec fn has_pins_below(layout: Layout, lines: [Statement], start: Int) -> Bool {
+  if lines[start].words is ["layout", name] and name == layout.name {
+    every at in start + 1..lines.size {
+      layout.keeps_pin(lines[at]) or any next in start + 1..=at { lines[next].words[0] == "layout" }
+    }
+  }
+}
+
 spec fn waives(line: Statement, driver: Text) -> Bool {
   line.words is ["unprotected", name] and name == driver
 }
@@ -103,6 +122,7 @@ pub fn Job.parse(text: Str) -> Job {
   // No setting is dropped or overridden, wherever it is in the file.
   claim if succeeds { result.obeys(text) }
   claim if succeeds { result.forgets_no_driver(text) }
+  claim if succeeds { result.keeps_pins(text) }
 
   statements = statement.split(text)
   first_layout = next_layout(statements, 0)
@@ -217,12 +237,26 @@ fn parse_layouts(statements: [Statement], driver_names: [Text]) -> List<Layout> 
     every line in statements { not is_setting(line.words[0]) }
   }
 
+  claim if succeeds {
+    every layout in result { has_its_pins(layout, statements) }
+  }
+
   if statements.is_empty() {
     fail Mistake { message: "at least one `layout NAME` is needed" }
   }
 
   var layouts = List<Layout>(), start = 0
   while start < statements.size {
+    invariant every layout in layouts {
+      every heading in 0..start { has_pins_below(layout, statements, heading) }
+    }
+
+    invariant every heading in statements[..start] {
+      if heading.words is ["layout", name] {
+        any layout in layouts { layout.name == name }
+      }
+    }
+
     end = next_layout(statements, start + 1)
     parsed = Layout.parse(statements[start], statements[start + 1..end], driver_names)
     if layouts.any(earlier => earlier.name == parsed.name) {

@@ -28,6 +28,15 @@ pub type Layout {
   pub readonly drivers: List<Ends> = [],
 }
 
+// If the line pins a part, the layout has a part of that name, and any such is pinned to that id.
+pub spec fn Layout.keeps_pin(self, line: Statement) -> Bool {
+  if line.words is [_, name, _, _, "use", id] {
+    (any part in @parts { part.name == name }) and every part in @parts {
+      if part.name == name { part.pin is some(pin) and pin.id == id }
+    }
+  }
+}
+
 const expected_line = "expected coil, capacitor, resistor or connect, and then a name and two nodes"
 
 // `heading` is the line that says `layout NAME`, and `body` is the lines below it.
@@ -39,10 +48,17 @@ pub fn Layout.parse(heading: Statement, body: [Statement], driver_names: [Text])
     }
   }
 
+  claim if succeeds { heading.words is [_, written] and result.name == written }
+  claim if succeeds {
+    every line in body { result.keeps_pin(line) }
+  }
+
   [_, name] =
     heading.words else fail heading.mistake("expected `layout NAME`, with a one-word name")
   var layout = Layout { name }, connected = Map<Text, Ends>()
-  for statement in body {
+  for done, statement in body {
+    invariant every line in body[..done] { layout.keeps_pin(line) }
+
     match statement.words {
       ["connect", driver, _, _] => {
         if not driver_names.has(driver) { fail statement.mistake("no driver is named {driver}") }

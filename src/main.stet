@@ -38,6 +38,17 @@ claim before report.text(inputs, ranking) {
   }
 }
 
+// No design gives a pinned part any item but the one with the id that was named.
+claim before report.text(inputs, ranking) {
+  every entry in ranking {
+    if entry.outcome is :judged(:approved(found), _) {
+      any layout in inputs.job.layouts {
+        entry.name == layout.name and harm.swaps_no_pinned_part(inputs, layout, found)
+      }
+    }
+  }
+}
+
 // The report is of the whole ranking, whose first design is the flattest that any layout gave.
 claim before report.text(inputs, ranking) {
   ranking.size == inputs.job.layouts.size

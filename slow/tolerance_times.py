@@ -1,5 +1,5 @@
 #!/usr/bin/env python3
-"""Times jobs with tolerances. It takes about five minutes, so the gate doesn't run it.
+"""Times jobs with tolerances. It takes about eight minutes, so the gate doesn't run it.
 
     stet build -o crossover && PROGRAM=./crossover slow/tolerance_times.py
 """
@@ -12,11 +12,16 @@ import time
 from pathlib import Path
 
 sys.path.insert(0, str(Path(__file__).resolve().parent.parent / "test"))
-from build_as_printed import EXAMPLE, with_tolerances, write_large_job
+from build_as_printed import EXAMPLE, with_pins, with_tolerances, write_large_job
 
 with tempfile.TemporaryDirectory() as scratch:
     large = Path(scratch) / "large"
     write_large_job(large)
+
+    # Three pins leave it to be searched, and nine bring it within the choices that are tried in full.
+    few_pins = with_pins(large, Path(scratch) / "few", L1="L220", C5="C056", R4="R100")
+    many_pins = with_pins(few_pins, Path(scratch) / "many",
+                          C1="C150", R1="R100", R2="R033", R3="R022", C4="C022", L4="L010")
 
     # Each has its limits on seconds and on ripple. One with no ripple has to be rejected.
     for index, (source, setting, seconds, most_ripple) in enumerate([
@@ -27,6 +32,8 @@ with tempfile.TemporaryDirectory() as scratch:
         (large, "match 1.5 dB", 180, 0.2),
         (large, "match 1 dB", 180, 0.8),
         (large, "match 0.1 dB", 180, None),
+        (few_pins, "match 1.5 dB", 180, 1.1),
+        (many_pins, "match 1 dB", 180, None),
     ]):
         folder = with_tolerances(source, Path(scratch) / str(index), setting)
         start = time.monotonic()

@@ -254,6 +254,9 @@ fn settle(take watcher: Scout, take first: Choice?, propose: fn(Scout) -> Choice
     :unsafe(faults) = verdict else return verdict
     if not correct(edit watcher, choice, faults) { return verdict }
     proposal = propose(watcher)
+
+    // Pins may leave nothing better to propose, and judging it again would find the same faults.
+    if proposal == some(choice) { return verdict }
   }
 }
 

@@ -664,3 +664,55 @@ test "pins bring a layout within the choices that are tried in full" with scenar
     expect run_command("job") == CommandResult { stdout: pinned_third_order_report.utf8_lossy() }
   })
 }
+
+const example = embed "../examples/monitors/"
+const example_stock: [u8] = embed "../examples/monitors/stock.csv"
+
+fn with_example(scene: fn()) {
+  with_job(() => {
+    for (name, bytes) in example { write_file("job/{name}", bytes) }
+    scene()
+  })
+}
+
+// The example's job, with just a first-order layout, whose coil is on line 8.
+fn small_example(l1: Str = "") -> Text {
+  """
+    amplifier 4 ohm
+    flatten 80 to 18000 Hz
+    driver woofer woofer.frd woofer.zma
+    driver tweeter tweeter.frd tweeter.zma
+    protect tweeter by 20 dB up to 850 Hz
+    unprotected woofer
+    {first_order("first-order", l1)}
+    """
+}
+
+test "tolerances under another title aren't ignored" with scenarios {
+  rows = example_stock.utf8_lossy()
+    .lines()[1..]
+    .map(row => if row.contains("uF") { "{row},10%" } else { "{row},5%" })
+  with_example(() => {
+    write_file("job/stock.csv", "id,value,resistance,count,Tolerance (%)\n{rows.join("\n")}")
+    expect run_command("job") == refused(
+      "stock.csv:1: rename the column `Tolerance (%)`: to `tolerance` if it has the parts' tolerances, or else to a title without `tol`"
+    )
+  })
+}
+
+const tolerance_notes_report: [u8] = embed "../test/tolerance_notes.out"
+
+test "beside a tolerance column, a title like it is ignored" with scenarios {
+  stock = """
+    id,value,resistance,count,tolerance,tolerance notes
+    L068,0.68 mH,0.34,2,5%,measured
+    L100,1 mH,0.42,2,5%,
+    C010,1 uF,0.02,2,10%,from the label
+    C015,1.5 uF,0.02,2,10%,
+    """
+  with_example(() => {
+    write_file("job/job.txt", small_example())
+    write_file("job/stock.csv", stock)
+    expect run_command("job") == CommandResult { stdout: tolerance_notes_report.utf8_lossy() }
+  })
+}

@@ -73,3 +73,43 @@ test "with the column, every row needs a tolerance, even if none of it is in sto
   expect refusal("{tolerance_header}A,1 uF,,2,5%\nB,1 uF,,0,{cell}")
     == "3: expected a tolerance from 0% to 50%, as in 2.5%"
 }
+
+type Pick = Int where 0 <= it <= 5
+type Title = about_tolerance(Pick, Pick) | unrelated(Pick)
+
+// Each has spaces around it, and `column` keeps it from repeating another.
+fn Title.written(self, column: Size) -> Text {
+  words = match self {
+    :about_tolerance(spelling, context) => [
+      "_", "_ (%)", "Part _", "%_", "_.", "±_s",
+    ][context].replace("_", ["tol", "Tol", "TOL", "tolerence", "Toleranz", "tOlérance"][spelling])
+    :unrelated(pick) => ["Shelf", "total", "T.O.L", "to l", "lot", "%"][pick]
+  }
+
+  " {words}{"'".repeat(column)} "
+}
+
+test "tolerances are read or refused, however their column is titled" (
+  extras: [Title; 3],
+  real_column: Pick?,
+) {
+  var titles = List.filled_by(3, column => extras[column].written(column))
+  var cells = List.filled(3, "10%")
+  if real_column is some(pick) {
+    titles.insert(pick % 4, " TOLERANCE")
+    cells.insert(pick % 4, "5%")
+  }
+
+  text = "id,value,resistance,count,{titles.join(",")}\nA,1 uF,,2,{cells.join(",")}"
+  if real_column is not none {
+    expect parse(text).items[0].tolerance?.percent == 5.0
+  } else if extras.find_where(title => title is :about_tolerance(_, _)) is some(first) {
+    expect refusal(text).starts_with("1: rename the column `{titles[first].trim()}`")
+  } else {
+    expect not parse(text).has_tolerances
+  }
+}
+
+test "a column that needs renaming is refused even if there are no rows" {
+  expect refusal("Tol,{header}").starts_with("1: rename the column `Tol`")
+}

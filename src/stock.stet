@@ -48,7 +48,8 @@ fn read_rows(text: Str) -> Stock {
   claim if succeeds { has_unique_ids(result.items) }
 
   var reader = csv.named_reader(text, ','), items = List<Item>(), ids = Set<Text>()
-  reader.rename_columns(name => name.trim().lower_ascii())
+  check_titles(reader.names, reader.line)
+  reader.rename_columns(column_name)
   while reader.next() {
     invariant has_unique_ids(items) and every item in items { ids.has(item.id) }
 
@@ -64,6 +65,19 @@ fn read_rows(text: Str) -> Stock {
   }
 
   Stock { items, has_tolerances: reader.names.has(tolerance_column) }
+}
+
+fn column_name(title: Str) -> Text { title.trim().lower_ascii() }
+
+// Unknown columns are ignored, so tolerances under another title would never be judged.
+fn check_titles(titles: [Text], line: Int) {
+  if titles.any(title => column_name(title) == tolerance_column) { return }
+  lookalike = titles.first_where(title => column_name(title).contains("tol")) else return
+  fail Mistake {
+    line,
+    message: "rename the column `{lookalike.trim()}`: to `{tolerance_column}` if it has the parts' "
+      + "tolerances, or else to a title without `tol`",
+  }
 }
 
 fn item_of(row: Row, tolerance_cell: Str?, line: Int) -> Item {

@@ -1,5 +1,5 @@
 // These tests run the real main on a simulated machine.
-import server/scenarios { CommandResult, run_command, start_command, write_file }
+import server/scenarios { CommandResult, read_file, run_command, start_command, write_file }
 
 const job_text = """
   amplifier 4 ohm
@@ -714,5 +714,46 @@ test "beside a tolerance column, a title like it is ignored" with scenarios {
     write_file("job/job.txt", small_example())
     write_file("job/stock.csv", stock)
     expect run_command("job") == CommandResult { stdout: tolerance_notes_report.utf8_lossy() }
+  })
+}
+
+// Keeps just the rows of a measurement from `low` to `high` Hz.
+fn shorten(name: Str, low: F64, high: F64) {
+  text = read_file("job/{name}") else panic("the job has this file")
+  rows = text.lines().filter(row => row.cut(' ').0.to_float() is some(hz) and low <= hz <= high)
+  write_file("job/{name}", rows.join("\n"))
+}
+
+test "a short loudness file can't hide the bass or the treble" with scenarios {
+  (name, low, high, reach) = each(
+    ("tweeter.frd", 1063.0, 20000.0, "down to 100.7 Hz"),
+    ("woofer.frd", 20.0, 4608.2, "up to 14286.7 Hz"),
+  )
+  with_example(() => {
+    shorten(name, low, high)
+    expect run_command("job") == refused(
+      "job.txt: {name} has to reach {reach}, to come within a third of an octave of the other loudness files, or else the job needs `level N dB`"
+    )
+  })
+}
+
+const short_with_level_report: [u8] = embed "../test/short_with_level.out"
+
+test "a short loudness file is accepted with a level" with scenarios {
+  with_example(() => {
+    write_file("job/job.txt", "level 87 dB\n{small_example()}")
+    shorten("tweeter.frd", 1063.0, 20000.0)
+    expect run_command("job") == CommandResult { stdout: short_with_level_report.utf8_lossy() }
+  })
+}
+
+const narrow_band_report: [u8] = embed "../test/narrow_band.out"
+
+test "loudness files are only compared within the band to flatten" with scenarios {
+  with_example(() => {
+    write_file("job/job.txt", small_example().replace("80 to 18000", "850 to 5800"))
+    shorten("tweeter.frd", 1063.0, 20000.0)
+    shorten("woofer.frd", 20.0, 4608.2)
+    expect run_command("job") == CommandResult { stdout: narrow_band_report.utf8_lossy() }
   })
 }

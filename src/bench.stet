@@ -47,6 +47,8 @@ pub fn Bench.new(job: Job, take drivers: List<Driver>) -> Bench {
     identical(result.drivers, old drivers) and result.is_for(job)
   }
 
+  claim if succeeds { result.hides_little_sound(job) }
+
   electrical = electrical_band(drivers, job.drivers)
   acoustic = common_band(electrical, drivers.map(driver => driver.loudness.band))
     else fail Mistake { message: "the loudness and impedance files have no frequency in common" }
@@ -93,6 +95,19 @@ pub spec fn Bench.is_for(self, job: Job) -> Bool {
           and @electrical.has(hz)
           and every driver in @drivers { driver.loudness.band.has(hz) })
     }
+}
+
+// With no level, nothing ties the loudness of what's flattened to the rest. So of what any loudness
+// file covers in the job's band, no more than a third of an octave is left out at either end,
+// unless it's the impedance files that stop short.
+pub spec fn Bench.hides_little_sound(self, job: Job) -> Bool {
+  job.level is not none or every driver in @drivers {
+    heard = driver.loudness.band
+    (@flatten.low <= max(heard.low, job.flatten.low) * 1.2599210498948732
+        or @flatten.low == @electrical.low)
+      and (@flatten.high >= min(heard.high, job.flatten.high) / 1.2599210498948732
+        or @flatten.high == @electrical.high)
+  }
 }
 
 spec fn enforces(limit: Limit, protection: Protection, measured: Band) -> Bool {

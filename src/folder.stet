@@ -56,6 +56,7 @@ pub fn load(folder: Path) -> Inputs {
   }
 
   claim if succeeds { result.bench.is_for(result.job) }
+  claim if succeeds { result.bench.hides_little_sound(result.job) }
 
   job_text = read_file(folder, job_file)
   parsed = Job.parse(job_text) catch e { fail locate(job_file, e) }

@@ -18,6 +18,8 @@ None.
 9. An unwrapped phase is followed as I wrote it.
 10. No two builds of my design differ by more than the report says, or than my `match` allows.
 11. No design gives a pinned part any item but the one that I named.
+12. Without `level`, a short loudness file never hides more than a third of an octave, at either end,
+    of what another covers in my band.
 
 ## Other rules that a user would notice
 - The limits are judged where every driver's impedance was measured, and flatness where every
@@ -31,8 +33,10 @@ None.
 - If part of the band to flatten wasn't measured, that part is dropped and the report says so. If
   none of it was, or just one frequency is left, the job is refused. Any wider band may be
   flattened.
-- Of several impedance files that are too short, the first in the job is named. How far it has to
-  reach is rounded outward to 0.1 Hz, so that the figure is enough.
+- Of several files that are too short, the first impedance file in the job is named, or else the first
+  loudness file. How far it has to reach is rounded outward to 0.1 Hz, so that the figure is enough.
+  `level` is offered for any short loudness file, even one that has too little of the band to be
+  accepted with it.
 - Between two measurements, decibels and phase are interpolated by pitch. An impedance's phase
   always turns the shorter way round, even if it's written beyond 360 degrees.
 - A measurement's numbers are separated by spaces or by commas, and its frequencies must rise. Lines

@@ -35,7 +35,9 @@ pub type Bench {
 
   // From 20 to 20000 Hz, no more than a third of an octave at either end of an impedance file goes
   // unjudged.
-  claim every driver in @drivers { nearly_covers(@electrical, driver.impedance.band) }
+  claim every driver in @drivers {
+    nearly_covers(@electrical, driver.impedance.band, Band { low: 20.0, high: 20000.0 })
+  }
 
   // Any sound at all is flat at a single frequency.
   claim @flatten.low < @flatten.high
@@ -50,10 +52,17 @@ pub fn Bench.new(job: Job, take drivers: List<Driver>) -> Bench {
   claim if succeeds { result.hides_little_sound(job) }
 
   electrical = electrical_band(drivers, job.drivers)
+  if job.level is none { check_loudness_reach(drivers, job) }
   acoustic = common_band(electrical, drivers.map(driver => driver.loudness.band))
     else fail Mistake { message: "the loudness and impedance files have no frequency in common" }
   flatten = acoustic.overlap(job.flatten)
     else fail Mistake { message: "the band to flatten is outside the measured {acoustic}" }
+  prove flatten.low == electrical.low
+    or flatten.low == job.flatten.low
+    or any driver in drivers { flatten.low == driver.loudness.band.low }
+  prove flatten.high == electrical.high
+    or flatten.high == job.flatten.high
+    or any driver in drivers { flatten.high == driver.loudness.band.high }
   if flatten.low == flatten.high {
     fail Mistake {
       message: "flatness can't be judged at {flatten.low} Hz alone, which is all that every file "
@@ -104,8 +113,10 @@ pub spec fn Bench.hides_little_sound(self, job: Job) -> Bool {
   job.level is not none or every driver in @drivers {
     heard = driver.loudness.band
     (@flatten.low <= max(heard.low, job.flatten.low) * 1.2599210498948732
+        or @flatten.low == job.flatten.low
         or @flatten.low == @electrical.low)
       and (@flatten.high >= min(heard.high, job.flatten.high) / 1.2599210498948732
+        or @flatten.high == job.flatten.high
         or @flatten.high == @electrical.high)
   }
 }
@@ -118,16 +129,18 @@ spec fn enforces(limit: Limit, protection: Protection, measured: Band) -> Bool {
 }
 
 // The ratio is the cube root of 2.
-spec fn nearly_covers(band: Band, other: Band) -> Bool {
-  band.low <= max(other.low, 20.0) * 1.2599210498948732
-    and band.high >= min(other.high, 20000.0) / 1.2599210498948732
+spec fn nearly_covers(band: Band, other: Band, wanted: Band) -> Bool {
+  band.low <= max(other.low, wanted.low) * 1.2599210498948732
+    and band.high >= min(other.high, wanted.high) / 1.2599210498948732
 }
 
+// The limits are only judged where every impedance was measured, so one short file could hide a dip
+// that another shows.
 fn electrical_band(drivers: [Driver], files: [DriverFiles]) -> Band {
   require drivers.size > 0
   claim if succeeds {
     every driver in drivers {
-      driver.impedance.band.covers(result) and nearly_covers(result, driver.impedance.band)
+      driver.impedance.band.covers(result) and nearly_covers(result, driver.impedance.band, audible)
     }
   }
 
@@ -138,21 +151,55 @@ fn electrical_band(drivers: [Driver], files: [DriverFiles]) -> Band {
   }
 
   bands = drivers.map(driver => driver.impedance.band)
-  for index, band in bands { check_reach(files[index].impedance, band, bands) }
+  for index, band in bands {
+    if missing_reach(band, bands, audible) is some(reach) {
+      fail Mistake {
+        message: "{files[index].impedance} has to reach {reach}, to come within a third of an "
+          + "octave of the other impedance files",
+      }
+    }
+  }
+
+  prove every band in bands {
+    every driver in drivers { nearly_covers(band, driver.impedance.band, audible) }
+  }
+
   common_band(bands[0], bands)
     else fail Mistake { message: "the drivers' impedance files have no frequency in common" }
 }
 
-// The limits are only judged where every impedance was measured, so one short file could hide a dip
-// that another shows. No file has to make up for another's sweep beyond the audible band.
-fn check_reach(file: Str, band: Band, all: [Band]) {
+// Flatness is only judged where every loudness was measured. With no level to aim for, that part
+// could be made flat at a far lower loudness than the rest.
+fn check_loudness_reach(drivers: [Driver], job: Job) {
   claim if succeeds {
-    every other in all { nearly_covers(band, other) }
+    every driver in drivers {
+      every other in drivers {
+        nearly_covers(driver.loudness.band, other.loudness.band, job.flatten)
+      }
+    }
   }
 
-  latest_start = all.map(other => max(other.low, audible.low) * third_octave).min()
+  bands = drivers.map(driver => driver.loudness.band)
+  for index, band in bands {
+    if missing_reach(band, bands, job.flatten) is some(reach) {
+      fail Mistake {
+        message: "{job.drivers[index].loudness} has to reach {reach}, to come within a third of an "
+          + "octave of the other loudness files, or else the job needs `level N dB`",
+      }
+    }
+  }
+}
+
+// Says how far a file's band has to reach to come within a third of an octave of all the others, or
+// returns none if it does. No file has to make up for another's sweep beyond what's `wanted`.
+fn missing_reach(band: Band, all: [Band], wanted: Band) -> Text? {
+  claim if result is none {
+    every other in all { nearly_covers(band, other, wanted) }
+  }
+
+  latest_start = all.map(other => max(other.low, wanted.low) * third_octave).min()
     else panic("there's at least one file")
-  earliest_end = all.map(other => min(other.high, audible.high) / third_octave).max()
+  earliest_end = all.map(other => min(other.high, wanted.high) / third_octave).max()
     else panic("there's at least one file")
 
   // The figures are rounded outward, so that a file that reaches them is accepted.
@@ -162,12 +209,7 @@ fn check_reach(file: Str, band: Band, all: [Band]) {
   }
 
   if band.high < earliest_end { needs.push("up to {(earliest_end * 10.0).ceil() / 10.0} Hz") }
-  if not needs.is_empty() {
-    fail Mistake {
-      message: "{file} has to reach {needs.join(" and ")}, to come within a third of an octave of "
-        + "the other impedance files",
-    }
-  }
+  if needs.is_empty() { none } else { needs.join(" and ") }
 }
 
 fn common_band(first: Band, others: [Band]) -> Band? {

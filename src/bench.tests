@@ -1,11 +1,13 @@
+import ./curve { Quantity }
 import ./samples { bench_of, driver_of }
 
 const settings = "amplifier 4 ohm; flatten 50 to 30000 Hz; protect tweeter by 12 dB up to 400 Hz"
+const with_level = "{settings}; level 90 dB"  // So the loudness files may have any ranges.
 
 // The texts are the tweeter's files. The woofer has the same impedance, unless it's given its own.
 fn refusal(loudness: Str, impedance: Str, woofer_impedance: Str? = none) -> Text {
   woofer = driver_of("woofer", "20 90 0; 20000 90 0", woofer_impedance else impedance)
-  _ = bench_of(settings, woofer, driver_of("tweeter", loudness, impedance)) catch e {
+  _ = bench_of(with_level, woofer, driver_of("tweeter", loudness, impedance)) catch e {
     return e.message
   }
 
@@ -14,7 +16,7 @@ fn refusal(loudness: Str, impedance: Str, woofer_impedance: Str? = none) -> Text
 
 test "a short loudness sweep narrows what's flattened, but not what's kept safe" {
   bench =
-    bench_of(settings, tweeter: driver_of("tweeter", "300 90 0; 18000 90 0", "25 8 0; 40000 8 0"))
+    bench_of(with_level, tweeter: driver_of("tweeter", "300 90 0; 18000 90 0", "25 8 0; 40000 8 0"))
   expect bench.flatten == Band { low: 300.0, high: 18000.0 }
   expect bench.limits == [
     Limit { subject: :load, least: 4.0, band: Band { low: 25.0, high: 20000.0 } },
@@ -36,7 +38,7 @@ test "a job that can't be judged is refused" {
 test "loudness files that only meet at one frequency leave nothing to flatten" {
   woofer = driver_of("woofer", "20 90 0; 2000 90 0", "20 8 0; 20000 8 0")
   tweeter = driver_of("tweeter", "2000 90 0; 20000 90 0", "20 8 0; 20000 8 0")
-  expect bench_of(settings, woofer, tweeter) fails Mistake {
+  expect bench_of(with_level, woofer, tweeter) fails Mistake {
     line: none,
     message: "flatness can't be judged at 2000 Hz alone, which is all that every file covers of the band to flatten",
   }
@@ -55,27 +57,27 @@ const ends = [900.0, 12500.0, 15800.0, 15874.0, 15874.1, 20000.0, 21000.0, 48000
 
 type Pick = Int where 0 <= it <= 7
 
-fn three_way_refusal(ranges: [Band]) -> Text? {
-  text = "driver 0 - 0.zma; driver 1 - 1.zma; driver 2 - 2.zma; unprotected 0; unprotected 1; "
-    + "amplifier 4 ohm; flatten 50 to 30000 Hz; protect 2 by 12 dB up to 400 Hz; "
+// Each driver's file of this quantity has one of the ranges, and its other file is complete.
+fn three_way_refusal(quantity: Quantity, ranges: [Band], aim: Str) -> Text? {
+  text = "driver 0 0.frd 0.zma; driver 1 1.frd 1.zma; driver 2 2.frd 2.zma; unprotected 0; "
+    + "unprotected 1; amplifier 4 ohm; {aim}; protect 2 by 12 dB up to 400 Hz; "
     + "layout bare; connect 0 amp ground; connect 1 amp ground; connect 2 amp ground"
-  drivers = List.filled_by(
-    3,
-    index => driver_of(
-      "{index}",
-      "20 90 0; 20000 90 0",
-      "{ranges[index].low} 8 0; {ranges[index].high} 8 0",
-    ),
-  )
+  drivers = List.filled_by(3, index => {
+    rows = "{ranges[index].low} 8 0; {ranges[index].high} 8 0"
+    match quantity {
+      :loudness => driver_of("{index}", rows, "20 8 0; 20000 8 0")
+      :impedance => driver_of("{index}", "20 90 0; 20000 90 0", rows)
+    }
+  })
 
   _ = Bench(Job.parse(text.replace(";", "\n")), drivers) catch e { return e.message }
   none
 }
 
-fn is_short(range: Band, ranges: [Band]) -> Bool {
+fn is_short(range: Band, ranges: [Band], low: F64, high: F64) -> Bool {
   ranges.any(
-    other => (max(range.low, 20.0) / max(other.low, 20.0)).log2() > 1.0 / 3.0
-      or (min(other.high, 20000.0) / min(range.high, 20000.0)).log2() > 1.0 / 3.0
+    other => (max(range.low, low) / max(other.low, low)).log2() > 1.0 / 3.0
+      or (min(other.high, high) / min(range.high, high)).log2() > 1.0 / 3.0
   )
 }
 
@@ -85,22 +87,33 @@ fn figure_after(words: Str, message: Str) -> F64? {
   rest.cut(' ').0.to_float()
 }
 
-test "just the short impedance files are refused, until they reach as far as they're told" (
+test "just the short files are refused, until they reach as far as they're told" (
   lows: [Pick; 3],
   highs: [Pick; 3],
 ) {
+  // The ranges are compared from `low` to `high`.
+  (quantity, extension, aim, low, high) = each(
+    (Quantity.impedance, "zma", "flatten 50 to 30000 Hz", 20.0, 20000.0),
+    (Quantity.loudness, "frd", "flatten 20 to 20000 Hz", 20.0, 20000.0),
+    (Quantity.loudness, "frd", "flatten 10 to 30000 Hz", 10.0, 30000.0),
+    (Quantity.loudness, "frd", "flatten 160 to 1100 Hz", 160.0, 1100.0),
+  )
   var ranges = List.filled_by(3, at => Band { low: starts[lows[at]], high: ends[highs[at]] })
   for index in 0..3 {
-    if not is_short(ranges[index], ranges) { continue }
-    message = three_way_refusal(ranges) else "accepted"
-    expect message.starts_with("{index}.zma has to reach ")
+    if not is_short(ranges[index], ranges, low, high) { continue }
+    message = three_way_refusal(quantity, ranges, aim) else "accepted"
+    expect message.starts_with("{index}.{extension} has to reach ")
+
+    // A level only excuses a loudness file.
+    expect (three_way_refusal(quantity, ranges, "{aim}; level 90 dB") is none)
+      == (quantity is :loudness)
     ranges[index] = Band {
       low: figure_after("down to ", message) else ranges[index].low,
       high: figure_after("up to ", message) else ranges[index].high,
     }
 
-    expect not is_short(ranges[index], ranges)
+    expect not is_short(ranges[index], ranges, low, high)
   }
 
-  expect three_way_refusal(ranges) is none
+  expect three_way_refusal(quantity, ranges, aim) is none
 }

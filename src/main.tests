@@ -757,3 +757,36 @@ test "loudness files are only compared within the band to flatten" with scenario
     expect run_command("job") == CommandResult { stdout: narrow_band_report.utf8_lossy() }
   })
 }
+
+const hash_in_pin_report: [u8] = embed "../test/hash_in_pin.out"
+
+test "a # in a pin's id doesn't start a comment" with scenarios {
+  with_example(() => {
+    write_file("job/job.txt", small_example(l1: "use OLD#2  # the original coil"))
+    write_file("job/stock.csv", concat([example_stock, "OLD,1 mH,0.4,2\nOLD#2,2.2 mH,0.6,2\n"]))
+    expect run_command("job") == CommandResult { stdout: hash_in_pin_report.utf8_lossy() }
+  })
+}
+
+// In that encoding, each of these characters is one byte, which has its Unicode number.
+fn windows_1252(text: Str) -> List<u8> { text.char_list().map(char => u8(Int(char))) }
+
+test "ids in Windows-1252 are refused, and not read alike" with scenarios {
+  with_example(() => {
+    write_file("job/job.txt", windows_1252(small_example(l1: "use OLD½")))
+    write_file("job/stock.csv", concat([example_stock, windows_1252("OLD¼,0.25 mH,0.2,2\n")]))
+    problem = "the id OLD\u{fffd} has a character that can't be read, so retype it and save the file as UTF-8"
+    expect run_command("job") == refused("job.txt:8: {problem}")
+    write_file("job/job.txt", small_example(l1: "use OLD½"))
+    expect run_command("job") == refused("stock.csv:53: {problem}")
+  })
+}
+
+test "Windows-1252 is accepted in comments and ignored columns" with scenarios {
+  stock = "id,value,resistance,count,Größe\nOLD#2,2.2 mH,0.6,2,1½\nC010,1 uF,0.02,2,¼"
+  with_example(() => {
+    write_file("job/job.txt", windows_1252("# ½\n{small_example(l1: "use OLD#2 #½")}#¼"))
+    write_file("job/stock.csv", windows_1252(stock))
+    expect run_command("job") == CommandResult { stdout: hash_in_pin_report.utf8_lossy() }
+  })
+}

@@ -790,3 +790,62 @@ test "Windows-1252 is accepted in comments and ignored columns" with scenarios {
     expect run_command("job") == CommandResult { stdout: hash_in_pin_report.utf8_lossy() }
   })
 }
+
+type Piece = digit | hash | quarter | half | old_quarter | old_half | replacement_mark
+type Ending = List<Piece> where it.size <= 2
+
+fn id_bytes(ending: [Piece]) -> List<u8> {
+  concat([
+    "OLD",
+    ending.flat_map(piece => match piece {
+      :digit => copy "2".bytes
+      :hash => copy "#".bytes
+      :quarter => copy "¼".bytes
+      :half => copy "½".bytes
+      :old_quarter => windows_1252("¼")
+      :old_half => windows_1252("½")
+      :replacement_mark => copy "\u{fffd}".bytes
+    }),
+  ])
+}
+
+fn is_readable(ending: [Piece]) -> Bool {
+  not ending.any(piece => piece is :old_quarter | :old_half | :replacement_mark)
+}
+
+// The stock has a coil for each ending, and the first one's is 1 mH, the next 2 mH, and so on.
+test "a pin gets the item whose id has the same bytes, or the job is refused" (
+  pin: Ending,
+  other: Ending,
+  is_stocked: Bool,
+  has_comment: Bool,
+) with scenarios {
+  var endings: List<Ending> = [[]]
+  endings.push_unique(other)
+  if is_stocked { endings.push_unique(pin) }
+  var stock = copy "id,value,resistance,count\nC,1 uF,,2\n".bytes
+  for index, ending in endings {
+    stock += concat([id_bytes(ending), ",{index + 1} mH,0.2,2\n"])
+  }
+
+  job = small_example(l1: if has_comment { "use ID\t#2 OLD" } else { "use ID" })
+    .replace("80 to 18000", "800 to 900")
+
+  with_job(() => {
+    for name in ["woofer", "tweeter"] { write_driver(name, impedance: "800 8 0\n900 8 0") }
+    write_file("job/job.txt", job.bytes.replace("ID", id_bytes(pin)))
+    write_file("job/stock.csv", stock)
+    result = run_command("job")
+    id = id_bytes(pin).utf8_lossy()
+    if not (is_readable(pin) and is_readable(other)) {
+      place = if is_readable(pin) { "stock.csv:4" } else { "job.txt:8" }
+      expect result.exit_code == 2 and result.stdout == ""
+      expect result.stderr.starts_with("crossover: {place}: ")
+        and result.stderr.contains("as UTF-8")
+    } else if endings.find(pin) is some(index) {
+      expect result.stdout.contains(" {index + 1} mH ({id}, pinned)")
+    } else {
+      expect result == refused("job.txt:8: {id} isn't an id in stock.csv")
+    }
+  })
+}

@@ -5,9 +5,17 @@ pub data Statement { line: Int, words: List<Text> } where words.size > 0
 
 // Leaves out blank lines, and comments, which start with #.
 pub fn split(text: Str) -> List<Statement> {
-  // Each line that has words before any # is kept, with just those words.
+  // A pin's id is kept whole. Any other line that has words before any # is kept, with just those.
   claim every index, line in text.trim_prefix("\u{feff}").lines() {
-    uncommented_words(line).is_empty() or any kept in result { is_line(kept, index, line) }
+    if is_pin(line.word_list()) {
+      any kept in result {
+        kept.line == index + 1 and has_whole_words(kept.words, line.word_list())
+      }
+    } else {
+      uncommented_words(line).is_empty() or any kept in result {
+        kept.line == index + 1 and are_same(kept.words, uncommented_words(line))
+      }
+    }
   }
 
   var statements = List<Statement>()
@@ -22,11 +30,23 @@ pub fn split(text: Str) -> List<Statement> {
 
 spec fn uncommented_words(line: Str) -> [[u8]] { line.cut('#').0.word_list() }
 
-spec fn is_line(statement: Statement, index: Int, line: Str) -> Bool {
-  words = uncommented_words(line)
-  statement.line == index + 1
-    and statement.words.size == words.size
-    and every at, word in words { statement.words[at].bytes == word }
+spec fn are_same(words: [Text], written: [[u8]]) -> Bool {
+  words.size == written.size and every at, word in words { word.bytes == written[at] }
+}
+
+// Whether `use` and an id follow four words, before any comment has begun.
+spec fn is_pin(written: [[u8]]) -> Bool {
+  written.size >= 6
+    and (every at in 0..4 { not written[at].has('#') })
+    and written[4] == "use".bytes
+    and not written[5].starts_with("#")
+}
+
+// Whether these are the words as they were written, up to the first that starts with #.
+spec fn has_whole_words(words: [Text], written: [[u8]]) -> Bool {
+  words.size <= written.size
+    and (every at, word in words { word.bytes == written[at] and not word.starts_with("#") })
+    and (words.size == written.size or written[words.size].starts_with("#"))
 }
 
 pub fn Statement.mistake(self, message: Str) -> Mistake { Mistake { line: @line, message } }

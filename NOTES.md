@@ -1,7 +1,9 @@
 # Notes
 
 ## Open questions
-None.
+- Should other names in job.txt be refused if they aren't UTF-8, as ids are? They're accepted, with
+  `�` for each byte that can't be read. So in Windows-1252, nodes named `x¼` and `x½` are one node,
+  and the design and its printed wiring are for that circuit.
 
 ## Rules that must always hold
 1. Every part on my shopping list is in stock, with enough for both speakers, even when one part is
@@ -17,7 +19,7 @@ None.
 8. No driver goes without a limit on its bass unless I said so by name.
 9. An unwrapped phase is followed as I wrote it.
 10. No two builds of my design differ by more than the report says, or than my `match` allows.
-11. No design gives a pinned part any item but the one that I named.
+11. No design gives a pinned part any item but the one whose id I wrote, character for character.
 12. Without `level`, a short loudness file never hides more than a third of an octave, at either end,
     of what another covers in my band.
 
@@ -72,5 +74,6 @@ None.
 - Layouts are alternatives, so each may use the whole stock. Ties keep the job's order.
 - A layout has to connect every driver once, and a node that no current can flow through is refused
   as a likely typo.
-- Names in job.txt, including those of files, are single words. So a stock id with a space in it
-  can't be pinned, and nor can one with a `#`, which starts a comment even there.
+- Names in job.txt, including those of files, are single words.
+- A title with `tol` in it is refused even if it's about something else, or the list has no rows.
+- A stock id that isn't UTF-8 is refused even if nothing is pinned.

@@ -125,7 +125,7 @@ fn read_curve(folder: Path, name: Str, quantity: Quantity) -> Curve {
 }
 
 // Measuring programs often put a degree sign in their comments, in an older encoding than UTF-8, so
-// such bytes are replaced and not refused. They can't pass for a digit or a unit.
+// such bytes are replaced and not refused. They can't pass for a digit, a unit or a stock id.
 fn read_file(folder: Path, name: Str) -> Text {
   path = folder.inside(name)
     else fail BadInput { message: "{name} isn't a name inside the job's folder" }

@@ -1,6 +1,7 @@
 // A candidate layout: which parts and drivers are joined to which, with no values yet.
 import ./component { Kind }
 import ./statement { Statement }
+import ./stock
 
 // A position in a layout's `nodes`. Every layout starts with the amplifier's two terminals.
 pub type Node = Size
@@ -96,7 +97,10 @@ pub fn Layout.parse(heading: Statement, body: [Statement], driver_names: [Text])
 fn pin_of(statement: Statement) -> Pin? {
   match statement.words[4..] {
     [] => none
-    ["use", id] => Pin { id, line: statement.line }
+    ["use", id] => {
+      stock.check_id(id, statement.line)
+      Pin { id, line: statement.line }
+    }
     ["use", ..] => fail statement.mistake("expected just one stock id after `use`")
     else => fail statement.mistake(expected_line)
   }

@@ -68,3 +68,17 @@ test "a pin is the word use and one id, on a part's line" {
     each("coil L amp a OLD", "coil L amp a USE OLD", "coil L amp use OLD", "diode D amp a use OLD")
   ) == "2: expected coil, capacitor, resistor or connect, and then a name and two nodes"
 }
+
+test "a # is only kept in a pin's id" {
+  (line, id) = each(
+    ("coil L amp ground use A#", "A#"),
+    ("coil L amp ground use A#2#3 #4", "A#2#3"),
+    ("coil L amp ground use A #2", "A"),
+    ("coil L amp ground#1 use A#2", "none"),
+    ("coil L amp ground #use A#2", "none"),
+    ("coil L amp use#1; coil M use ground#2", "none"),
+  )
+  expect (parse("{direct}; {line}").parts[0].pin?.id else "none") == id
+  expect refusal("coil L amp a {each("use#2", "use #2", "use A# the original")}")
+    == "2: expected just one stock id after `use`"
+}

@@ -783,7 +783,7 @@ test "ids in Windows-1252 are refused, and not read alike" with scenarios {
 }
 
 test "Windows-1252 is accepted in comments and ignored columns" with scenarios {
-  stock = "id,value,resistance,count,Größe\nOLD#2,2.2 mH,0.6,2,1½\nC010,1 uF,0.02,2,¼"
+  stock = "id,value,resistance,count,Größe\nC010,1 uF,0.02,2,¼\nOLD#2,2.2 mH,0.6,2,1½"
   with_example(() => {
     write_file("job/job.txt", windows_1252("# ½\n{small_example(l1: "use OLD#2 #½")}#¼"))
     write_file("job/stock.csv", windows_1252(stock))

@@ -3,7 +3,7 @@ import ./mistake { Mistake }
 
 pub data Statement { line: Int, words: List<Text> } where words.size > 0
 
-// Leaves out blank lines, and comments, which start with #.
+// Leaves out blank lines, and comments, which start with any # that isn't in a pin's id.
 pub fn split(text: Str) -> List<Statement> {
   // A pin's id is kept whole. Any other line that has words before any # is kept, with just those.
   claim every index, line in text.trim_prefix("\u{feff}").lines() {
@@ -20,12 +20,37 @@ pub fn split(text: Str) -> List<Statement> {
 
   var statements = List<Statement>()
   for index, line in text.trim_prefix("\u{feff}").lines() {
-    (content, _) = line.cut('#')
-    words: List<Text> = content.words().map(word => "{word}")
+    words = words_of(line)
     if not words.is_empty() { statements.push(Statement { line: index + 1, words }) }
   }
 
   statements
+}
+
+fn words_of(line: Str) -> List<Text> {
+  claim if is_pin(line.word_list()) {
+    result.size > 0 and has_whole_words(result, line.word_list())
+  } else {
+    are_same(result, uncommented_words(line))
+  }
+
+  written = split_words(line)
+  prove has_pin(written) == is_pin(line.word_list())
+  if not has_pin(written) { return split_words(line.cut('#').0) }
+  comment = written.find_where(word => word.starts_with("#")) else return written
+  written[..comment].list()
+}
+
+fn split_words(text: Str) -> List<Text> {
+  claim are_same(result, text.word_list())
+
+  text.words().map(word => "{word}")
+}
+
+fn has_pin(written: [Text]) -> Bool {
+  written is [_, _, _, _, "use", id, ..]
+    and not written[..4].any(word => word.has('#'))
+    and not id.starts_with("#")
 }
 
 spec fn uncommented_words(line: Str) -> [[u8]] { line.cut('#').0.word_list() }

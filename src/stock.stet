@@ -82,6 +82,7 @@ fn check_titles(titles: [Text], line: Int) {
 
 fn item_of(row: Row, tolerance_cell: Str?, line: Int) -> Item {
   if row.id.is_empty() { fail Mistake { line, message: "a part needs an id" } }
+  check_id(row.id, line)
   count = Size.of(row.count) else fail Mistake { line, message: "the count is out of range" }
   (kind, value) = parse_value(row.value)
     else fail Mistake { line, message: "expected a value above 0, as in 1.5 mH, 4.7 uF or 3.3 ohm" }
@@ -106,6 +107,17 @@ fn item_of(row: Row, tolerance_cell: Str?, line: Int) -> Item {
     component: Component { kind, value, resistance },
     count,
     tolerance,
+  }
+}
+
+// Any bytes that aren't UTF-8 are read as this one mark, so two different ids could look alike.
+pub fn check_id(id: Str, line: Int) {
+  if id.contains("\u{fffd}") {
+    fail Mistake {
+      line,
+      message: "the id {id} has a character that can't be read, so retype it and save the file as "
+        + "UTF-8",
+    }
   }
 }
 

@@ -849,3 +849,39 @@ test "a pin gets the item whose id has the same bytes, or the job is refused" (
     }
   })
 }
+
+const trap = """
+  amplifier 1 ohm
+  flatten 80 to 18000 Hz
+  match 6 dB
+  driver woofer woofer.frd woofer.zma
+  driver tweeter tweeter.frd tweeter.zma
+  protect tweeter by 6 dB up to 150 Hz
+  unprotected woofer
+  layout trap
+    coil L1 amp w use L015
+    connect woofer w ground
+    coil L2 w x
+    capacitor C2 x ground use C010
+    capacitor C1 amp t use C470
+    connect tweeter t ground
+  """
+
+const trap_stock = """
+  id,value,resistance,count,tolerance
+  L015,0.15 mH,0.15,2,10%
+  L330,3.3 mH,0.81,2,10%
+  C470,47 uF,0.15,2,10%
+  C010,1 uF,0.02,2,10%
+  L390,3.9 mH,0.89,2,0%
+  """
+
+const exact_rival_report: [u8] = embed "../test/exact_rival.out"
+
+test "a 0% item that fails doesn't hide a looser one that passes" with scenarios {
+  with_example(() => {
+    write_file("job/job.txt", trap)
+    write_file("job/stock.csv", trap_stock)
+    expect run_command("job") == CommandResult { stdout: exact_rival_report.utf8_lossy() }
+  })
+}

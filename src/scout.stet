@@ -6,7 +6,7 @@ import ./circuit { Circuit }
 import ./complex { Complex }
 import ./design { Choice }
 import ./fault { Fault }
-import ./kit { Build, Kit }
+import ./kit { Build, Kit, is_corner }
 import ./layout { Layout }
 import ./response { Deviation }
 import ./safety
@@ -156,7 +156,7 @@ fn Scout.add_other_builds(self, start: Score, choice: Choice, bar: Score) -> Sco
       }
     }
 
-    var circuits = builds.map(build => kit.circuit(build))
+    var circuits = circuits_of(kit, builds)
     for edit circuit in circuits {
       circuit.solve(probe.hz, probe.loads)
       score.shortfall = max(score.shortfall, @largest_shortfall(circuit, probe.hz))
@@ -172,6 +172,14 @@ fn Scout.add_other_builds(self, start: Score, choice: Choice, bar: Score) -> Sco
   }
 
   score
+}
+
+// Values inside a tolerance can be worse than its ends, so the judge might pass a choice that was
+// marked down for anything but its own builds.
+fn circuits_of(kit: Kit, builds: [Build]) -> List<Circuit> {
+  proved require every build in builds { is_corner(build, kit.parts) }
+
+  builds.map(build => kit.circuit(build))
 }
 
 // The stated build, and those that are likeliest to break a limit somewhere.

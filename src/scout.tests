@@ -1,4 +1,6 @@
-import ./samples { bench_of, driver_of, layout_of, second_order, stock_of, stock_with_tolerances }
+import ./samples {
+  bench_of, driver_of, first_order, layout_of, second_order, stock_of, stock_with_tolerances,
+}
 
 type Step = Int where 1 <= it <= 12
 
@@ -68,4 +70,42 @@ test "a lenient scout prefers a flat near miss to a muffled choice that passes" 
   (watcher, winner, loser) = each((strict, muffled, flat), (strict.lenient(2.0), flat, muffled))
   bar = watcher.score_below(loser, worst) else panic("it can be calculated")
   expect watcher.score_below(winner, bar) is not none
+}
+
+type Tolerance = exact | tight | loose
+
+// "Every choice tried" rests on this. The trap's notch makes values inside a tolerance worse than
+// its ends, and `match` is so tight that every gap shows in the score.
+test "a scout that has learned every choice's faults finds the same misses as the judge" (
+  values: [Step; 4],
+  tolerances: [Tolerance; 4],
+) {
+  set_time_limit(120s)
+  bench = bench_of(
+    "amplifier 4 ohm; flatten 1500 to 2500 Hz; protect tweeter by 3 dB up to 1500 Hz; match 0.01 dB",
+    driver_of("woofer", "1500 90 0; 2500 90 0", "1500 8 0; 2500 8 0"),
+    driver_of("tweeter", "1500 80 0; 2500 80 0", "1500 8 0; 2500 8 0"),
+  )
+  percents = tolerances.map(tolerance => 10 * Int(tolerance))
+  stock = stock_with_tolerances(
+    "L,{3000 + 100 * values[0]} uH,0.3,2,{percents[0]}%; M,{3000 + 100 * values[1]} uH,0.3,2,{percents[1]}%; "
+      + "A,{1500 + 50 * values[2]} nF,,2,{percents[2]}%; B,{1500 + 50 * values[3]} nF,,2,{percents[3]}%; "
+      + "series,0.5 mH,0.1,2,10%; treble,4 uF,,2,10%"
+  )
+  layout = layout_of("{first_order}; coil L2 w x; capacitor C2 x ground")
+
+  var watcher = Scout(bench, stock, layout), misses = List<(Choice, F64)>()
+  for bits in 0..4 {
+    choice = Choice { picks: [4, 5, bits % 2, 2 + bits / 2], reversed: [false, false] }
+    :unsafe(faults) = design.judge(bench, stock, layout, choice) else panic("no builds match")
+    for fault in faults {
+      if bench.electrical.has(fault.hz()) { _ = watcher.learn(fault) }
+    }
+
+    misses.push((choice, faults.map(miss_of).max() else panic("it has a fault")))
+  }
+
+  for (choice, miss) in misses {
+    expect watcher.score_below(choice, worst) is some(score) and score.shortfall.is_near(miss, 1e-6)
+  }
 }

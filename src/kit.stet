@@ -67,6 +67,17 @@ pub fn Kit.builds(self) -> List<Build> {
   [stated].list() + corners.filter(corner => corner != stated)
 }
 
+// Makes one of this kit's builds from another kit's, in which different parts may vary. Either end
+// will do for a part that only varies here.
+pub fn Kit.corner_near(self, build: [Shift]) -> Build {
+  claim is_corner(result, @parts)
+
+  List.filled_by(@parts.size, index => {
+    if not @parts[index].varies() { return Shift.stated }
+    if build[index] is :top { :top } else { :bottom }
+  })
+}
+
 // Whether each part that has a tolerance is at one end of it.
 pub spec fn is_corner(build: [Shift], parts: [Part]) -> Bool {
   build.size == parts.size

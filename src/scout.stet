@@ -147,7 +147,7 @@ fn Scout.add_other_builds(self, start: Score, choice: Choice, bar: Score) -> Sco
   var guide = Sensitivity(kit), score = start
   for probe in @build_probes {
     guide.solve(probe.hz, probe.loads)
-    var builds = @culprits + @least_safe(guide, probe.hz)
+    var builds = @culprits.map(culprit => kit.corner_near(culprit)) + @least_safe(guide, probe.hz)
     if @bench.max_gap is not none and probe.sounds is some(sounds) {
       for sign in [1.0, -1.0] {
         builds.push(

@@ -29,7 +29,7 @@ pub fn Sensitivity.solve(edit self, hz: F64, loads: [Complex]) {
 // The build that's likely to have the lowest value, at the frequency that was last solved.
 pub fn Sensitivity.lowest(self, value: fn(Circuit) -> F64) -> Build {
   stated = value(@stated)
-  List.filled_by(@raised.size, part => {
+  List.filled_by(@kit.parts.size, part => {
     if not @kit.parts[part].varies() { return Shift.stated }
     if value(@raised[part]) < stated { :top } else { :bottom }
   })

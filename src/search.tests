@@ -428,3 +428,17 @@ test "a pinned part counts as one option toward the choices that are tried in fu
   shelf = Shelf(graded_stock(2), layout)
   expect has_at_most(shelf, 7 * 7 * 7 * 2) and not has_at_most(shelf, 7 * 7 * 7 * 2 - 1)
 }
+
+const side_by_side = "capacitor C1 amp t; connect woofer t ground; connect tweeter t ground"
+
+test "a choice that cancels at one measured frequency doesn't hide one that passes" {
+  tweeter = driver_of(
+    "tweeter",
+    "20 84 0; 1233 84 0; 1234 90 0; 1235 84 0; 20000 84 0",
+    "20 8 0; 20000 8 0",
+  )
+  bench = bench_of("{settings.replace("4 ohm", "2 ohm")}; level 70 dB", tweeter: tweeter)
+  budget = each(Budget.for_effort(1), heuristic_only)
+  found = best_design(bench, stock_of("C,10 uF,,2"), layout_of(side_by_side), budget).approved()
+  expect found?.choice.reversed == some([false, false].list())
+}

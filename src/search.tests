@@ -442,3 +442,35 @@ test "a choice that cancels at one measured frequency doesn't hide one that pass
   found = best_design(bench, stock_of("C,10 uF,,2"), layout_of(side_by_side), budget).approved()
   expect found?.choice.reversed == some([false, false].list())
 }
+
+// At each of two spots, the tweeter's sound may equal the woofer's, or be too loud to calculate.
+test "with sound that can't be calculated in places, it matches judging every choice" (
+  values: [Step; 2],
+  spots: [Step; 2],
+  peaks: [Count; 2],
+  level: Step,
+) {
+  set_time_limit(120s)
+  rows = List.filled_by(2, index => {
+    hz = 800 + 200 * index + 15 * spots[index]
+    "{hz - 1} 84 0; {hz} {[90, 90, 87, 9000][peaks[index] - 1]} 0; {hz + 1} 84 0"
+  })
+
+  bench = bench_of(
+    "amplifier 2 ohm; flatten 800 to 1200 Hz; protect tweeter by 12 dB up to 800 Hz; level {60 + 2 * level} dB",
+    driver_of("woofer", "800 90 0; 1200 90 0", "800 8 0; 1200 8 0"),
+    driver_of("tweeter", "800 84 0; {rows.join(";")}; 1200 84 0", "800 8 0; 1200 8 0"),
+  )
+  stock = stock_of("A,{values[0]} uF,,2; B,{values[1] * 2} uF,,2")
+  layout = layout_of(side_by_side)
+
+  var ripples = List<F64>()
+  for bits in 0..4 {
+    choice = Choice { picks: [bits % 2], reversed: [false, bits >= 2] }
+    if design.judge(bench, stock, layout, choice) is :approved(one) {
+      ripples.push(one.flatness.ripple)
+    }
+  }
+
+  expect best_design(bench, stock, layout).approved()?.flatness.ripple == ripples.min()
+}

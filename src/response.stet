@@ -73,7 +73,7 @@ pub fn flatness(bench: Bench, circuit: Circuit, reversed: [Bool]) -> Flatness {
 
 // The worst point is looked for at these, since a narrow peak can lie between two of the judged
 // frequencies.
-fn scanned_frequencies(bench: Bench) -> List<F64> {
+pub fn scanned_frequencies(bench: Bench) -> List<F64> {
   claim every hz in result { bench.flatten.has(hz) }
   claim every driver in bench.drivers {
     every hz in driver.loudness.frequencies() {
@@ -105,4 +105,11 @@ pub fn point_at(bench: Bench, circuit: Circuit, reversed: [Bool], hz: F64) -> Po
       driver => (sounds[driver] * solved.drive(driver)).decibels(),
     ),
   }
+}
+
+// Whether the sound cancels exactly at this frequency, or is too extreme to calculate.
+pub fn is_null(bench: Bench, circuit: Circuit, reversed: [Bool], hz: F64) -> Bool {
+  proved require bench.acoustic.has(hz)
+
+  not point_at(bench, circuit, reversed, hz).sum.is_finite()
 }

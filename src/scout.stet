@@ -37,8 +37,10 @@ pub type Scout {
   probes: List<Probe>,
   build_probes: List<Probe>,   // The probes at which builds besides the stated one are tried.
   culprits: List<Build> = [],  // Such builds that were at fault in an earlier choice.
+  nulls: List<F64> = [],       // Where an earlier choice's sound couldn't be calculated.
   price: F64? = none,          // See `lenient`.
 }
+  claim every hz in @nulls { @bench.flatten.has(hz) }
 
 // Trying the other builds costs about ten times as much, so it starts with one probe in this many.
 const probes_per_build_probe = 6
@@ -97,6 +99,18 @@ pub fn Scout.learn(edit self, fault: Fault) -> Bool {
   @watch(fault.hz()) or @culprits.size > known
 }
 
+// Finds where this choice's sound can't be calculated, and rules out any such choice from now on.
+// Returns false if it already did.
+pub fn Scout.learn_null(edit self, choice: Choice) -> Bool {
+  circuit = design.circuit_of(@stock, @layout, choice)
+  hz = response.scanned_frequencies(@bench)
+      .first_where(scanned => response.is_null(@bench, circuit, choice.reversed, scanned))
+    else return false
+  if @nulls.has(hz) { return false }
+  @nulls.push(hz)
+  true
+}
+
 // A scout that lets a choice miss its limits, at a price: each dB of shortfall counts for about
 // this much in the square of its ripple.
 pub fn Scout.lenient(self, price: F64) -> Scout { Scout { ..self, price } }
@@ -123,6 +137,8 @@ pub fn Scout.score_below(self, choice: Choice, bar: Score) -> Score? {
 
 fn Scout.add_stated_build(self, start: Score, choice: Choice, bar: Score) -> Score? {
   var circuit = design.circuit_of(@stock, @layout, choice)
+  if @nulls.any(hz => response.is_null(@bench, circuit, choice.reversed, hz)) { return none }
+
   var deviation = Deviation(@bench.level), score = start
   for probe in @probes {
     circuit.solve(probe.hz, probe.loads)

@@ -251,8 +251,13 @@ fn settle(take watcher: Scout, take first: Choice?, propose: fn(Scout) -> Choice
 
     choice = proposal else return :incalculable
     verdict = design.judge(watcher.bench, watcher.stock, watcher.layout, choice)
-    :unsafe(faults) = verdict else return verdict
-    if not correct(edit watcher, choice, faults) { return verdict }
+    has_learned = match verdict {
+      :unsafe(faults) => correct(edit watcher, choice, faults)
+      :incalculable => watcher.learn_null(choice)
+      :approved(_) | :out_of_stock => false
+    }
+
+    if not has_learned { return verdict }
     proposal = propose(watcher)
 
     // Pins may leave nothing better to propose, and judging it again would find the same faults.

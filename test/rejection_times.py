@@ -1,5 +1,6 @@
 #!/usr/bin/env python3
 """Times the rejection of layouts whose every choice is tried."""
+import itertools
 import os
 import shutil
 import subprocess
@@ -38,3 +39,10 @@ def closest_miss(job, seconds):
 # The trap nearly shorts the amplifier, at another frequency for each coil and capacitor.
 shorted = FIRST_ORDER.format(trap="coil L2 amp x; capacitor C2 x ground")
 assert closest_miss(shorted, seconds=30) == "impedance falls to 1.35 ohm at 1635.4 Hz (limit 4 ohm)"
+
+# Wherever the trap is, and whichever kind of limit can't be met.
+for start, end in itertools.combinations(["amp", "w", "t", "ground"], 2):
+    job = FIRST_ORDER.format(trap=f"coil L2 {start} x; capacitor C2 x {end}")
+    assert "(limit 50 ohm)" in closest_miss(job.replace("4 ohm", "50 ohm"), seconds=30)
+    assert "(limit 90 dB)" in closest_miss(job.replace("10 dB", "90 dB"), seconds=30)
+    assert closest_miss(f"match 0.01 dB; {job}", seconds=30)

@@ -19,6 +19,7 @@ pub data Score { shortfall: F64, squares: F64 }
 
 pub Score is Ordered
 
+pub const perfect = Score { shortfall: 0.0, squares: 0.0 }
 pub const worst = Score { shortfall: F64.infinity(), squares: F64.infinity() }
 
 // A score that can't be calculated beats nothing.
@@ -120,26 +121,37 @@ fn Scout.priced(self, score: Score) -> Score {
   Score { shortfall: 0.0, squares: score.squares + price * score.shortfall * F64(@probes.size) }
 }
 
-// Returns the choice's score if it's below `bar`. Both parts of a score only grow from probe to
-// probe, so this can stop as soon as it reaches the bar.
+// Returns the choice's score if it's below `bar`.
 pub fn Scout.score_below(self, choice: Choice, bar: Score) -> Score? {
-  start = Score { shortfall: 0.0, squares: 0.0 }
-
-  // Most choices lose to a safe one by their ripple, and to an unsafe one by their worst builds.
-  score = if bar.shortfall == 0.0 {
-    @add_other_builds(try @add_stated_build(start, choice, bar), choice, bar)
-  } else {
-    @add_stated_build(try @add_other_builds(start, choice, bar), choice, bar)
-  }
-
-  @priced(try score)
+  score = @score_up_to(choice, bar)
+  if score < bar { score } else { none }
 }
 
-fn Scout.add_stated_build(self, start: Score, choice: Choice, bar: Score) -> Score? {
-  var circuit = design.circuit_of(@stock, @layout, choice)
-  if @nulls.any(hz => response.is_null(@bench, circuit, choice.reversed, hz)) { return none }
+// Both parts of a score only grow from probe to probe, so this stops as soon as it reaches the bar,
+// and returns the score so far. One that can't be calculated is the worst.
+pub fn Scout.score_up_to(self, choice: Choice, bar: Score) -> Score {
+  var score = perfect
 
-  var deviation = Deviation(@bench.level), score = start
+  // Most choices lose to a safe one by their ripple, and to an unsafe one by their worst builds.
+  _ = if bar.shortfall == 0.0 {
+    @add_stated_build(edit score, choice, bar) and @add_other_builds(edit score, choice, bar)
+  } else {
+    @add_other_builds(edit score, choice, bar) and @add_stated_build(edit score, choice, bar)
+  }
+
+  priced = @priced(score)
+  if priced.beats(worst) { priced } else { worst }
+}
+
+// This and the next return whether the score is still below the bar.
+fn Scout.add_stated_build(self, edit score: Score, choice: Choice, bar: Score) -> Bool {
+  var circuit = design.circuit_of(@stock, @layout, choice)
+  if @nulls.any(hz => response.is_null(@bench, circuit, choice.reversed, hz)) {
+    score = worst
+    return false
+  }
+
+  var deviation = Deviation(@bench.level)
   for probe in @probes {
     circuit.solve(probe.hz, probe.loads)
     score.shortfall = max(score.shortfall, @largest_shortfall(circuit, probe.hz))
@@ -148,19 +160,19 @@ fn Scout.add_stated_build(self, start: Score, choice: Choice, bar: Score) -> Sco
       score.squares = deviation.squares
     }
 
-    if not @priced(score).beats(bar) { return none }
+    if not @priced(score).beats(bar) { return false }
   }
 
-  score
+  true
 }
 
 // At each probe, this tries the culprits, and the builds that look worst there.
-fn Scout.add_other_builds(self, start: Score, choice: Choice, bar: Score) -> Score? {
-  if not @has_tolerances { return start }
+fn Scout.add_other_builds(self, edit score: Score, choice: Choice, bar: Score) -> Bool {
+  if not @has_tolerances { return true }
   kit = Kit(@stock, @layout, choice.picks)
-  if not kit.varies() { return start }
+  if not kit.varies() { return true }
 
-  var guide = Sensitivity(kit), score = start
+  var guide = Sensitivity(kit)
   for probe in @build_probes {
     guide.solve(probe.hz, probe.loads)
     var builds = @culprits.map(culprit => kit.corner_near(culprit)) + @least_safe(guide, probe.hz)
@@ -184,10 +196,10 @@ fn Scout.add_other_builds(self, start: Score, choice: Choice, bar: Score) -> Sco
       score.shortfall = max(score.shortfall, span(levels) - most)
     }
 
-    if not @priced(score).beats(bar) { return none }
+    if not @priced(score).beats(bar) { return false }
   }
 
-  score
+  true
 }
 
 // Values inside a tolerance can be worse than its ends, so the judge might pass a choice that was

@@ -27,6 +27,9 @@ test "a score is the judge's ripple, and stopping early doesn't change it" (
   expect score.shortfall == 0.0 and ripple.is_near(found.flatness.ripple, 1e-9)
   expect watcher.score_below(choice, Score { ..score, squares: score.squares * 1.000001 }) == score
   expect watcher.score_below(choice, score) is none
+
+  bar = Score { ..score, squares: score.squares / 2.0 }
+  expect bar <= watcher.score_up_to(choice, bar) <= score
 }
 
 test "a miss is measured in dB, and a value that equals its limit doesn't miss" {

@@ -10,6 +10,7 @@ import ./response
 import ./scout { Scout }
 import ./shelf { Shelf, Shortage }
 import ./stock { Item }
+import ./survey { Survey }
 
 // A layout is tried in full if it has no more than `choices`. Otherwise it gets `runs` searches.
 pub data Budget { choices: Int, runs: Int } where runs >= 1
@@ -100,7 +101,8 @@ fn best_design(
   shelf = Shelf(stock, layout) catch shortage { return :short(shortage) }
   fresh = Scout(bench, stock, layout)
   if has_at_most(shelf, budget.choices) {
-    verdict = settle(fresh, try_all(fresh, shelf), watcher => try_all(watcher, shelf))
+    var all = Survey(shelf)
+    verdict = settle(fresh, all.best(fresh), watcher => all.best(watcher))
     return :judged(verdict, :exhaustive)
   }
 
@@ -278,27 +280,4 @@ fn correct(edit watcher: Scout, choice: Choice, faults: [Fault]) -> Bool {
   }
 
   has_learned
-}
-
-// Returns the choice with the best score, or none if no choice has one.
-fn try_all(watcher: Scout, shelf: Shelf) -> Choice? {
-  sizes = shelf.dial_sizes()
-  var dials = List.filled(sizes.size, Size(0)), best: Choice? = none, bar = scout.worst
-  loop {
-    if shelf.choice_at(dials) is some(choice) and watcher.score_below(choice, bar) is some(score) {
-      (best, bar) = (choice, score)
-    }
-
-    if not advance(edit dials, sizes) { return best }
-  }
-}
-
-// Turns the dials like an odometer. Returns false when they've come round to the start.
-fn advance(edit dials: [Size], sizes: [Size]) -> Bool {
-  for index, size in sizes {
-    dials[index] = (dials[index] + 1) % size
-    if dials[index] > 0 { return true }
-  }
-
-  false
 }

@@ -184,17 +184,6 @@ test "a three-way matches judging every choice" (
   }
 }
 
-test "the dials come to every setting once" (sizes: [Count; 4]) {
-  var dials = List.filled(4, Size(0)), seen = Set<List<Size>>()
-  loop {
-    expect not seen.has(dials) and every index, dial in dials { dial < sizes[index] }
-    seen.add(dials)
-    if not advance(edit dials, sizes.map(size => Size(size))) { break }
-  }
-
-  expect seen.size == sizes[0] * sizes[1] * sizes[2] * sizes[3]
-}
-
 test "with a level to aim for, the search pads the drivers down to it" {
   stock = stock_of("L,0.64 mH,0.01,2; C,10 uF,,2; slight,0.1 ohm,,2; half,8 ohm,,2; much,24 ohm,,2")
   layout = layout_of("resistor R1 amp pad; {first_order.replace("amp", "pad")}")

@@ -11,9 +11,6 @@ import ./shelf { Shelf }
 // The choices are numbered, and taken in batches. No choice scores below its batch's floor.
 pub type Survey { shelf: read Shelf, choices: Int, batch_size: Int, floors: List<Score> }
 
-// These are shared among the cores, and then the bar is lowered to their best.
-const batches_at_once = 256
-
 // A batch is one choice, unless that would take more than `max_floors`, which limits the memory.
 pub fn Survey.new(shelf: Shelf, max_floors: Int = 1_000_000) -> Survey {
   var choices = 1
@@ -24,8 +21,10 @@ pub fn Survey.new(shelf: Shelf, max_floors: Int = 1_000_000) -> Survey {
 }
 
 // Returns the first choice with the best score, or none if no choice has one. The scout has to know
-// all that it did in any earlier call.
-pub fn Survey.best(edit self, watcher: Scout) -> Choice? {
+// all that it did in any earlier call. The cores share `batches_at_once`, with the same bar.
+pub fn Survey.best(edit self, watcher: Scout, batches_at_once: Int = 256) -> Choice? {
+  require batches_at_once >= 1
+
   sizes = @shelf.dial_sizes()
   var best: Choice? = none, bar = scout.worst, next = 0
   while next < @floors.size {

@@ -14,19 +14,20 @@ test "the dials come to every setting once" (counts: [Count; 4]) {
 }
 
 // The plain way is to score every choice in full, each time.
-fn plain_best(watcher: Scout, shelf: Shelf, choices: Size) -> Choice? {
-  List
-    .filled_by(choices, number => shelf.choice_at(dials_at(number, shelf.dial_sizes())))
-    .filter_map(choice => choice)
-    .min_by(choice => watcher.score_below(choice, scout.worst) else scout.worst)
+fn plain_scores(watcher: Scout, shelf: Shelf, choices: Size) -> List<Score> {
+  List.filled_by(choices, number => {
+    choice = shelf.choice_at(dials_at(number, shelf.dial_sizes())) else return scout.worst
+    watcher.score_below(choice, scout.worst) else scout.worst
+  })
 }
 
 // The trap's dips are too sharp for a new scout, and some limits can't be met. The last two
-// capacitors tie, and there are more choices than are tried at once.
+// capacitors tie.
 test "as the scout learns, it finds what scoring every choice again does" (
   values: [Step; 2],
   ohms: Step,
   max_floors: Count,
+  batches_at_once: Count,
 ) {
   set_time_limit(120s)
   bench = bench_of(
@@ -34,15 +35,9 @@ test "as the scout learns, it finds what scoring every choice again does" (
     driver_of("woofer", "1000 90 0; 3000 90 0", "1000 8 0; 3000 8 0"),
     driver_of("tweeter", "1000 90 0; 3000 90 0", "1000 8 0; 3000 8 0"),
   )
-  rows = List.filled_by(
-    6,
-    index => "L{index},{3000 + 40 * values[0] * index} uH,{F64(index + 1) / 4.0},2,0%",
-  )
-    + List.filled_by(
-      5,
-      index => "C{index},{2000 + 90 * values[1] * min(index, 3)} nF,,3,{index / 3}%",
-    )
-  stock = stock_with_tolerances(rows.join(";"))
+  coils = List.filled_by(6, i => "L{i},{3000 + 40 * values[0] * i} uH,{F64(i + 1) / 4.0},2,0%")
+  capacitors = List.filled_by(5, i => "C{i},{2000 + 90 * values[1] * min(i, 3)} nF,,3,{i / 3}%")
+  stock = stock_with_tolerances((coils + capacitors).join(";"))
   layout = layout_of(
     "connect woofer amp ground; coil L1 amp x; capacitor C1 x ground; "
       + "capacitor C2 amp t; connect tweeter t ground"
@@ -52,8 +47,12 @@ test "as the scout learns, it finds what scoring every choice again does" (
   var watcher = Scout(bench, stock, layout)
   var all = Survey(shelf, [1, 7, 299, 300][max_floors - 1])
   for _ in 0..4 {
-    best = all.best(watcher) else panic("it can be calculated")
-    expect best == plain_best(watcher, shelf, 6 * 5 * 5 * 2)
+    best = all.best(watcher, batches_at_once) else panic("it can be calculated")
+    scores = plain_scores(watcher, shelf, 6 * 5 * 5 * 2)
+    lowest = scores.find_min_by(score => score) else panic("there are choices")
+    expect best == shelf.choice_at(dials_at(lowest, shelf.dial_sizes()))
+    for number, score in scores { expect all.floors[number / all.batch_size] <= score }
+
     :unsafe(faults) = design.judge(bench, stock, layout, best) else return
     for fault in faults {
       if bench.electrical.has(fault.hz()) { _ = watcher.learn(fault) }

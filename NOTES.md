@@ -60,6 +60,8 @@
 - Of several layouts with more than 16 parts, the first in the job is named. Drivers aren't parts.
 - Gaps between builds that are within a billionth of a dB count as a tie, when the report picks the
   frequency to name. `match` is compared with the largest gap, before any rounding.
+- A choice doesn't pass if its sound cancels exactly at its stated values, even just at one measured
+  frequency in the band. The layout's other choices are still tried.
 - A build whose sound cancels exactly breaks any `match`. With no `match` it doesn't reject the
   choice, and "Worst builds" says which figures can't be calculated.
 - A tighter tolerance earns a choice nothing once it passes, even against one that's equally flat.
@@ -75,5 +77,3 @@
 - A layout has to connect every driver once, and a node that no current can flow through is refused
   as a likely typo.
 - Names in job.txt, including those of files, are single words.
-- A title with `tol` in it is refused even if it's about something else, or the list has no rows.
-- A stock id that isn't UTF-8 is refused even if nothing is pinned.

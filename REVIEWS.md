@@ -143,3 +143,7 @@ README.md or NOTES.md allows each of these.
   tolerance column that's first, untitled or doubled; a misspelled `ground`; tiny and huge bands; and
   a narrow peak. Each was read rightly or refused. Two lone `"` ditto marks in a hand-written notes
   column hide the stock rows between them, with no warning, but that's how CSV quotes work.
+
+## 2027-01-09, since those reviews
+
+All three bugs are fixed, and gaps 1, 2 and 9 are closed. The other gaps stay as they're documented.

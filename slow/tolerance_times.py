@@ -1,5 +1,5 @@
 #!/usr/bin/env python3
-"""Times jobs with tolerances. It takes about eight minutes, so the gate doesn't run it.
+"""Times jobs with tolerances. It takes about four minutes, so the gate doesn't run it.
 
     stet build -o crossover && PROGRAM=./crossover slow/tolerance_times.py
 """

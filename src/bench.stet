@@ -57,9 +57,13 @@ pub fn Bench.new(job: Job, take drivers: List<Driver>) -> Bench {
     else fail Mistake { message: "the loudness and impedance files have no frequency in common" }
   flatten = acoustic.overlap(job.flatten)
     else fail Mistake { message: "the band to flatten is outside the measured {acoustic}" }
+
+  // The low end of what's flattened is set by the impedance files, the job or one loudness file.
   prove flatten.low == electrical.low
     or flatten.low == job.flatten.low
     or any driver in drivers { flatten.low == driver.loudness.band.low }
+
+  // So is the high end.
   prove flatten.high == electrical.high
     or flatten.high == job.flatten.high
     or any driver in drivers { flatten.high == driver.loudness.band.high }

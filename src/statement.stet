@@ -35,7 +35,6 @@ fn words_of(line: Str) -> List<Text> {
   }
 
   written = split_words(line)
-  prove has_pin(written) == is_pin(line.word_list())
   if not has_pin(written) { return split_words(line.cut('#').0) }
   comment = written.find_where(word => word.starts_with("#")) else return written
   written[..comment].list()

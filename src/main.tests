@@ -1,5 +1,6 @@
 // These tests run the real main on a simulated machine.
 import server/scenarios { CommandResult, read_file, run_command, start_command, write_file }
+import ./end_to_end/expected { refused, rejection, report }
 
 const job_text = """
   amplifier 4 ohm
@@ -45,16 +46,8 @@ fn with_job(scene: fn()) {
   scenarios.run(main, autostart: false, files: files, scene)
 }
 
-fn refused(message: Str) -> CommandResult {
-  CommandResult { exit_code: 2, stderr: "crossover: {message}\n" }
-}
-
-const expected_report: [u8] = embed "../test/ideal_drivers.out"
-
 test "prints the best layout's whole report" with scenarios {
-  with_job(() => {
-    expect run_command("job") == CommandResult { stdout: expected_report.utf8_lossy() }
-  })
+  with_job(() => { expect run_command("job") == report("ideal_drivers") })
 }
 
 test "there's no shopping list when every layout is rejected" with scenarios {
@@ -105,9 +98,9 @@ test "a peak stays on the loudness chart" with scenarios {
 test "the sound isn't said to stay below a narrow peak that its own table shows" with scenarios {
   with_job(() => {
     write_file("job/flat.frd", "50 90 0\n9950 90 0\n10000 102 0\n10050 90 0\n20000 90 0")
-    report = run_command("job").stdout
-    expect report.lines().any(line => line.words().list() is ["10000", _, "102.0", ..])
-    expect report.contains("sound stays within 12.06 dB of 89.9 dB")
+    printed = run_command("job").stdout
+    expect printed.lines().any(line => line.words().list() is ["10000", _, "102.0", ..])
+    expect printed.contains("sound stays within 12.06 dB of 89.9 dB")
   })
 }
 
@@ -283,12 +276,9 @@ test "a driver can't be both protected and unprotected, and one has to be protec
   })
 }
 
-const in_step_report: [u8] = embed "../test/in_step.out"
-
 test "drivers in step get the design for no phase at all, though one is unwrapped" with scenarios {
   with_two_way(() => {
-    expected = CommandResult { stdout: in_step_report.utf8_lossy() }
-    expect run_command("job") == expected
+    expect run_command("job") == report("in_step")
 
     // Both turn by 90 degrees an octave.
     write_file("job/woofer.frd", "20 90 0\n20480 90 -900")
@@ -297,17 +287,15 @@ test "drivers in step get the design for no phase at all, though one is unwrappe
       "20 90 360\n40 90 270\n80 90 180\n160 90 90\n320 90 0\n640 90 270\n"
         + "1280 90 180\n2560 90 90\n5120 90 0\n10240 90 270\n20480 90 180",
     )
-    expect run_command("job") == expected
+    expect run_command("job") == report("in_step")
   })
 }
-
-const uneven_report: [u8] = embed "../test/uneven_ranges.out"
 
 test "impedance files may differ by a little, or outside the audible band" with scenarios {
   with_two_way(() => {
     write_file("job/woofer.zma", "5 8 0\n16000 8 0")
     write_file("job/tweeter.zma", "25 8 0\n40000 8 0")
-    expect run_command("job") == CommandResult { stdout: uneven_report.utf8_lossy() }
+    expect run_command("job") == report("uneven_ranges")
   })
 }
 
@@ -331,14 +319,12 @@ const twin_woofers = """
     connect tweeter t ground
   """
 
-const twin_report: [u8] = embed "../test/twin_woofers.out"
-
 test "two drivers may be unprotected, and every impedance file equally short" with scenarios {
   with_two_way(() => {
     write_file("job/job.txt", twin_woofers)
     for name in ["upper", "lower"] { write_driver(name, 84, "200 16 0\n10000 16 0") }
     write_file("job/tweeter.zma", "200 8 0\n10000 8 0")
-    expect run_command("job") == CommandResult { stdout: twin_report.utf8_lossy() }
+    expect run_command("job") == report("twin_woofers")
   })
 }
 
@@ -369,8 +355,8 @@ test "a tolerance with no percent sign is refused with its line" with scenarios 
 
 test "the shopping list shows each tolerance as it's written" with scenarios {
   with_tolerances(two_way, "L100,1 mH,0.2,4,2.50%; C50,5 uF,,4,0%", () => {
-    report = run_command("job").stdout
-    expect report.contains("1 mH 2.50% coil") and report.contains("5 uF 0% capacitor")
+    printed = run_command("job").stdout
+    expect printed.contains("1 mH 2.50% coil") and printed.contains("5 uF 0% capacitor")
   })
 }
 
@@ -392,25 +378,20 @@ test "a layout of more than 16 parts is refused, but only with tolerances" with 
   })
 }
 
-const loose_report: [u8] = embed "../test/loose_parts.out"
-const measured_report: [u8] = embed "../test/measured_parts.out"
-
 test "loose parts get another design than measured ones, which is safe in every build"
     with scenarios {
   rows = "L100,1 mH,0.2,4,5%; L128,1.28 mH,0.2,4,5%; C39,3.9 uF,,4,10%; C50,5 uF,0.1,4,10%"
   job = two_way.replace("by 12 dB", "by 23 dB")
-  (stock, report) =
-    each(("{rows}", loose_report), (rows.replace("5%", "0%").replace("10%", "0%"), measured_report))
-  with_tolerances(job, stock, () => {
-    expect run_command("job") == CommandResult { stdout: report.utf8_lossy() }
-  })
+  (stock, name) = each(
+    ("{rows}", "loose_parts"),
+    (rows.replace("5%", "0%").replace("10%", "0%"), "measured_parts"),
+  )
+  with_tolerances(job, stock, () => { expect run_command("job") == report(name) })
 }
-
-const shared_ids_report: [u8] = embed "../test/shared_ids.out"
 
 test "the worst builds include those where two parts of one id go opposite ways" with scenarios {
   with_tolerances(two_way, "L090,0.9 mH,0.2,4,5%; C100,10 uF,0.1,4,10%", () => {
-    expect run_command("job") == CommandResult { stdout: shared_ids_report.utf8_lossy() }
+    expect run_command("job") == report("shared_ids")
   })
 }
 
@@ -439,18 +420,14 @@ const matched_pair = """
     connect tweeter t ground
   """
 
-const matched_report: [u8] = embed "../test/matched_pair.out"
-
 test "match picks the tighter parts, of which there are enough" with scenarios {
   rows = "L056,0.56 mH,0.3,2,2.5%; L068,0.68 mH,0.3,2,10%; C56,5.6 uF,,2,20%; C47,4.7 uF,,2,2%; "
     + "C56F,5.6 uF,,1,1%; R33,3.3 ohm,,2,5%"
   with_tolerances(matched_pair, rows, () => {
     write_file("job/tweeter.frd", "20 93 0\n20000 93 0")
-    expect run_command("job") == CommandResult { stdout: matched_report.utf8_lossy() }
+    expect run_command("job") == report("matched_pair")
   })
 }
-
-const rejected_report: [u8] = embed "../test/rejected_builds.out"
 
 test "a rejection lists the limits that the worst builds break, and then match" with scenarios {
   rival = "layout first-order\ncoil L1 amp w\nconnect woofer w ground\n"
@@ -460,11 +437,7 @@ test "a rejection lists the limits that the worst builds break, and then match" 
     .replace("by 12 dB", "by 10.2 dB")
     .replace("layout", "{rival}layout")
   with_tolerances(job, "L090,0.9 mH,0.2,4,5%; C100,10 uF,0.1,4,10%; C470,47 uF,0.1,2,50%", () => {
-    expect run_command("job") == CommandResult {
-      exit_code: 1,
-      stdout: rejected_report.utf8_lossy(),
-      stderr: "crossover: every layout was rejected\n",
-    }
+    expect run_command("job") == rejection("rejected_builds")
   })
 }
 
@@ -565,32 +538,22 @@ test "a crossover that's all pinned is still held to the limits" with scenarios 
   })
 }
 
-const kept_coil_report: [u8] = embed "../test/kept_coil.out"
-
 test "the wiring marks a pinned part, and not another that's given the same item" with scenarios {
   job = job_of([second_order("second-order", l1: "use OLD  # the original coil")])
-  with_stock(job, kept_stock, () => {
-    expect run_command("job") == CommandResult { stdout: kept_coil_report.utf8_lossy() }
-  })
+  with_stock(job, kept_stock, () => { expect run_command("job") == report("kept_coil") })
 }
-
-const all_pinned_report: [u8] = embed "../test/all_pinned.out"
 
 test "with every part pinned, the polarity is still chosen" with scenarios {
   job = job_of([second_order("as-found", "use L150", "use C68", "use C47", "use L100")])
-  with_stock(job, kept_stock, () => {
-    expect run_command("job") == CommandResult { stdout: all_pinned_report.utf8_lossy() }
-  })
+  with_stock(job, kept_stock, () => { expect run_command("job") == report("all_pinned") })
 }
-
-const pinned_tolerances_report: [u8] = embed "../test/pinned_tolerances.out"
 
 test "a pinned part has its item's resistance and tolerance" with scenarios {
   job = job_of([second_order("second-order", c2: "use FILM", l2: "use L100")])
   rows = "L100,1 mH,0.2,8,5%; L128,1.28 mH,0.2,8,5%; FILM,4.7 uF,,8,2%; OLD,4.7 uF,0.3,8,10%; "
     + "C39,3.9 uF,,8,5%"
   with_tolerances("match 3 dB\n{job}", rows, () => {
-    expect run_command("job") == CommandResult { stdout: pinned_tolerances_report.utf8_lossy() }
+    expect run_command("job") == report("pinned_tolerances")
   })
 }
 
@@ -600,8 +563,6 @@ fn write_realistic_drivers() {
   for (name, bytes) in realistic_drivers { write_file("job/{name}", bytes) }
 }
 
-const pins_per_layout_report: [u8] = embed "../test/pins_per_layout.out"
-
 test "a pin holds in its own layout alone, and doesn't affect the ranking" with scenarios {
   job = job_of([
     second_order("kept", l1: "use OLD"),
@@ -610,7 +571,7 @@ test "a pin holds in its own layout alone, and doesn't affect the ranking" with 
   ])
   with_stock(job, kept_stock, () => {
     write_realistic_drivers()
-    expect run_command("job") == CommandResult { stdout: pins_per_layout_report.utf8_lossy() }
+    expect run_command("job") == report("pins_per_layout")
   })
 }
 
@@ -656,12 +617,10 @@ const third_order_stock = """
   R068,6.8 ohm,,8
   """
 
-const pinned_third_order_report: [u8] = embed "../test/pinned_third_order.out"
-
 test "pins bring a layout within the choices that are tried in full" with scenarios {
   with_stock(job_of([pinned_third_order]), third_order_stock, () => {
     write_realistic_drivers()
-    expect run_command("job") == CommandResult { stdout: pinned_third_order_report.utf8_lossy() }
+    expect run_command("job") == report("pinned_third_order")
   })
 }
 
@@ -700,8 +659,6 @@ test "tolerances under another title aren't ignored" with scenarios {
   })
 }
 
-const tolerance_notes_report: [u8] = embed "../test/tolerance_notes.out"
-
 test "beside a tolerance column, a title like it is ignored" with scenarios {
   stock = """
     id,value,resistance,count,tolerance,tolerance notes
@@ -713,7 +670,7 @@ test "beside a tolerance column, a title like it is ignored" with scenarios {
   with_example(() => {
     write_file("job/job.txt", small_example())
     write_file("job/stock.csv", stock)
-    expect run_command("job") == CommandResult { stdout: tolerance_notes_report.utf8_lossy() }
+    expect run_command("job") == report("tolerance_notes")
   })
 }
 
@@ -737,34 +694,28 @@ test "a short loudness file can't hide the bass or the treble" with scenarios {
   })
 }
 
-const short_with_level_report: [u8] = embed "../test/short_with_level.out"
-
 test "a short loudness file is accepted with a level" with scenarios {
   with_example(() => {
     write_file("job/job.txt", "level 87 dB\n{small_example()}")
     shorten("tweeter.frd", 1063.0, 20000.0)
-    expect run_command("job") == CommandResult { stdout: short_with_level_report.utf8_lossy() }
+    expect run_command("job") == report("short_with_level")
   })
 }
-
-const narrow_band_report: [u8] = embed "../test/narrow_band.out"
 
 test "loudness files are only compared within the band to flatten" with scenarios {
   with_example(() => {
     write_file("job/job.txt", small_example().replace("80 to 18000", "850 to 5800"))
     shorten("tweeter.frd", 1063.0, 20000.0)
     shorten("woofer.frd", 20.0, 4608.2)
-    expect run_command("job") == CommandResult { stdout: narrow_band_report.utf8_lossy() }
+    expect run_command("job") == report("narrow_band")
   })
 }
-
-const hash_in_pin_report: [u8] = embed "../test/hash_in_pin.out"
 
 test "a # in a pin's id doesn't start a comment" with scenarios {
   with_example(() => {
     write_file("job/job.txt", small_example(l1: "use OLD#2  # the original coil"))
     write_file("job/stock.csv", concat([example_stock, "OLD,1 mH,0.4,2\nOLD#2,2.2 mH,0.6,2\n"]))
-    expect run_command("job") == CommandResult { stdout: hash_in_pin_report.utf8_lossy() }
+    expect run_command("job") == report("hash_in_pin")
   })
 }
 
@@ -787,7 +738,7 @@ test "Windows-1252 is accepted in comments and ignored columns" with scenarios {
   with_example(() => {
     write_file("job/job.txt", windows_1252("# ½\n{small_example(l1: "use OLD#2 #½")}#¼"))
     write_file("job/stock.csv", windows_1252(stock))
-    expect run_command("job") == CommandResult { stdout: hash_in_pin_report.utf8_lossy() }
+    expect run_command("job") == report("hash_in_pin")
   })
 }
 
@@ -876,12 +827,10 @@ const trap_stock = """
   L390,3.9 mH,0.89,2,0%
   """
 
-const exact_rival_report: [u8] = embed "../test/exact_rival.out"
-
 test "a 0% item that fails doesn't hide a looser one that passes" with scenarios {
   with_example(() => {
     write_file("job/job.txt", trap)
     write_file("job/stock.csv", trap_stock)
-    expect run_command("job") == CommandResult { stdout: exact_rival_report.utf8_lossy() }
+    expect run_command("job") == report("exact_rival")
   })
 }

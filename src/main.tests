@@ -1,6 +1,44 @@
-// These tests run the real main on a simulated machine.
+// Runs the real main on a simulated machine. The tests of what it does with a job are in
+// end_to_end/, by subject.
 import server/scenarios { CommandResult, read_file, run_command, start_command, write_file }
 import ./end_to_end/expected { refused, rejection, report }
+import ./end_to_end/jobs { Job }
+
+// Runs the command on this job. `job_txt` is for a job.txt that a Job can't spell.
+pub fn run_job(job: Job, job_txt: [u8]? = none) -> CommandResult {
+  var result = CommandResult {}
+  with_folder(job, job_txt, () => { result = run_command("job") })
+  result
+}
+
+// The machine has just the job's own files, in a folder named job.
+fn with_folder(job: Job, job_txt: [u8]? = none, scene: fn()) {
+  text = job.text()
+  scenarios.run(main, autostart: false, () => {
+    write_file("job/job.txt", job_txt else text.bytes)
+    write_file("job/stock.csv", job.stock)
+    for driver in job.drivers {
+      write_file("job/{driver.name}.frd", driver.frd)
+      write_file("job/{driver.name}.zma", driver.zma)
+    }
+
+    scene()
+  })
+}
+
+test "a folder that isn't there is refused" with scenarios {
+  with_folder(Job {}, () => {
+    expect run_command("nowhere") == refused("nowhere/job.txt: no such file or folder")
+  })
+}
+
+test "lost output is reported" with scenarios {
+  with_folder(Job {}, () => {
+    process = start_command("job")
+    process.close_output()
+    expect process.wait_for_exit(1m) == 3
+  })
+}
 
 const job_text = """
   amplifier 4 ohm
@@ -46,20 +84,6 @@ fn with_job(scene: fn()) {
   scenarios.run(main, autostart: false, files: files, scene)
 }
 
-test "prints the best layout's whole report" with scenarios {
-  with_job(() => { expect run_command("job") == report("ideal_drivers") })
-}
-
-test "there's no shopping list when every layout is rejected" with scenarios {
-  with_job(() => {
-    write_file("job/job.txt", job_text.replace("4 ohm", "16 ohm"))
-    result = run_command("job")
-    expect result.exit_code == 1 and result.stderr == "crossover: every layout was rejected\n"
-    expect result.stdout.contains("impedance falls to 4.00 ohm at 20 Hz (limit 16 ohm)")
-    expect not result.stdout.contains("Shopping")
-  })
-}
-
 test "each protect line can reject a design, in whatever order they come" with scenarios {
   (lenient, strict) =
     ("protect tweeter by 20 dB up to 400 Hz", "protect woofer by 9 dB up to 40 Hz")
@@ -73,49 +97,6 @@ test "each protect line can reject a design, in whatever order they come" with s
   })
 }
 
-test "the layout that's printed is the flattest, wherever it is in the job" with scenarios {
-  rival = "layout first-order\ncoil L1 amp w\nconnect woofer w ground\n"
-    + "capacitor C1 amp t\nconnect tweeter t ground\n"
-  text = each("{job_text}\n{rival}", job_text.replace("layout bare", "{rival}layout bare"))
-  with_job(() => {
-    write_file("job/job.txt", text.replace("by 20 dB", "by 18 dB"))
-    result = run_command("job")
-    expect result.exit_code == 0
-    expect result.stdout.contains(
-      "first\n  second-order  ripple 0.09 dB (every choice tried)\n  first-order   ripple"
-    )
-    expect result.stdout.contains("Shopping list for two speakers: second-order\n")
-  })
-}
-
-test "a peak stays on the loudness chart" with scenarios {
-  with_job(() => {
-    write_file("job/flat.frd", "50 110 0\n90 90 0\n20000 90 0")
-    expect run_command("job").stdout.contains("2 tweeter\n   111 |*")
-  })
-}
-
-test "the sound isn't said to stay below a narrow peak that its own table shows" with scenarios {
-  with_job(() => {
-    write_file("job/flat.frd", "50 90 0\n9950 90 0\n10000 102 0\n10050 90 0\n20000 90 0")
-    printed = run_command("job").stdout
-    expect printed.lines().any(line => line.words().list() is ["10000", _, "102.0", ..])
-    expect printed.contains("sound stays within 12.06 dB of 89.9 dB")
-  })
-}
-
-test "a mistake names its file and line" with scenarios {
-  with_job(() => {
-    write_file("job/flat.zma", "20 8 0\n10 8 0")
-    expect run_command("job") == refused("flat.zma:2: the frequencies must rise from line to line")
-    write_file("job/stock.csv", stock_text + "\nC5,1 uF,,2")
-    expect run_command("job") == refused("stock.csv:6: C5 is listed twice")
-    write_file("job/job.txt", "")
-    expect run_command("job") == refused("job.txt: `amplifier N ohm` is needed, above the layouts")
-    expect run_command("nowhere") == refused("nowhere/job.txt: no such file or folder")
-  })
-}
-
 test "a job is refused if none of a protected band was measured" with scenarios {
   with_job(() => {
     write_file("job/flat.zma", "500 8 0\n20000 8 0")
@@ -125,53 +106,12 @@ test "a job is refused if none of a protected band was measured" with scenarios 
   })
 }
 
-test "a row that a spreadsheet quoted isn't taken for a comment" with scenarios {
-  with_job(() => {
-    write_file("job/flat.zma", "20,8,0\n900,8,0\n\"5,000\",2,0\n\"20,000\",8,0")
-    expect run_command("job")
-      == refused("flat.zma:3: a number can't have quotes or a thousands separator")
-  })
-}
-
-test "a job can't read outside its folder" with scenarios {
-  with_job(() => {
-    write_file("job/job.txt", job_text.replace("flat.frd", "../flat.frd"))
-    expect run_command("job") == refused("../flat.frd isn't a name inside the job's folder")
-  })
-}
-
 test "a Latin-1 comment is read, and control characters aren't printed" with scenarios {
   with_job(() => {
     write_file("job/flat.frd", concat(["* Phase in ", [u8(0xb0)], "\n50 90 0\n20000 90 0"]))
     write_file("job/job.txt", job_text.replace("second", "\u{1b}[2J").replace("tweeter", "\u{1b}t"))
     result = run_command("job")
     expect result.exit_code == 0 and not result.stdout.contains("\u{1b}")
-  })
-}
-
-test "lost output is reported" with scenarios {
-  with_job(() => {
-    process = start_command("job")
-    process.close_output()
-    expect process.wait_for_exit(1m) == 3
-  })
-}
-
-test "absurd measurements give a report or a refusal, and no crash" with scenarios {
-  set_time_limit(120s)
-  with_job(() => {
-    (file, text, exit_code) = each(
-      ("flat.frd", "50 1e308 0\n20000 -1e308 1e308", 1),
-      ("flat.frd", "100 90 0\n100.00000000000002 90 0", 0),
-      ("flat.frd", "50 90 1e308\n20000 90 -1e308", 1),
-      ("flat.frd", "50 90 1e308\n60 90 -1e308\n70 90 0\n20000 90 0", 0),
-      ("flat.zma", "20 1e-300 0\n20000 1e-300 0", 1),
-      ("flat.zma", "20 8 90\n20000 8 90", 1),
-      ("flat.zma", "1e-9 8 0\n1e12 8 0", 0),
-      ("stock.csv", "", 1),
-    )
-    write_file("job/{file}", text)
-    expect run_command("job").exit_code == exit_code
   })
 }
 

@@ -84,28 +84,6 @@ fn with_job(scene: fn()) {
   scenarios.run(main, autostart: false, files: files, scene)
 }
 
-test "each protect line can reject a design, in whatever order they come" with scenarios {
-  (lenient, strict) =
-    ("protect tweeter by 20 dB up to 400 Hz", "protect woofer by 9 dB up to 40 Hz")
-  lines = each("{lenient}\n{strict}", "{strict}\n{lenient}")
-  with_job(() => {
-    write_file("job/job.txt", job_text.replace(lenient, lines).replace("unprotected woofer", ""))
-    result = run_command("job")
-    expect result.exit_code == 1
-    expect result.stdout.contains("bass at woofer is cut by 0.21 dB at 20 Hz (limit 9 dB)")
-    expect result.stdout.contains("bass at tweeter is cut by 0.00 dB at 20 Hz (limit 20 dB)")
-  })
-}
-
-test "a job is refused if none of a protected band was measured" with scenarios {
-  with_job(() => {
-    write_file("job/flat.zma", "500 8 0\n20000 8 0")
-    expect run_command("job") == refused(
-      "job.txt: can't protect tweeter up to 400 Hz, as impedance was measured for every driver only over 500 to 20000 Hz"
-    )
-  })
-}
-
 test "a Latin-1 comment is read, and control characters aren't printed" with scenarios {
   with_job(() => {
     write_file("job/flat.frd", concat(["* Phase in ", [u8(0xb0)], "\n50 90 0\n20000 90 0"]))
@@ -153,118 +131,6 @@ fn with_two_way(scene: fn()) {
     write_driver("woofer")
     write_driver("tweeter")
     scene()
-  })
-}
-
-test "an impedance file that starts late can't hide another driver's dip" with scenarios {
-  with_two_way(() => {
-    write_file("job/woofer.zma", "20 8 0\n170 3 0\n530 8 0\n20000 8 0")
-    write_file("job/tweeter.zma", "530 8 0\n20000 8 0")
-    expect run_command("job") == refused(
-      "job.txt: tweeter.zma has to reach down to 25.1 Hz, to come within a third of an octave of the other impedance files"
-    )
-  })
-}
-
-test "an impedance file that ends early is refused" with scenarios {
-  with_two_way(() => {
-    write_file("job/woofer.zma", "20 8 0\n15800 8 0")
-    expect run_command("job") == refused(
-      "job.txt: woofer.zma has to reach up to 15874.1 Hz, to come within a third of an octave of the other impedance files"
-    )
-  })
-}
-
-const three_way = """
-  amplifier 3 ohm
-  flatten 100 to 16000 Hz
-  driver woofer woofer.frd woofer.zma
-  driver mid mid.frd mid.zma
-  driver tweeter tweeter.frd tweeter.zma
-  protect mid by 6 dB up to 100 Hz
-  unprotected woofer
-
-  layout three-way
-    coil L1 amp w
-    connect woofer w ground
-    capacitor C1 amp a
-    coil L2 a m
-    connect mid m ground
-    connect tweeter amp ground
-  """
-
-test "a forgotten protect line doesn't leave the tweeter bare" with scenarios {
-  with_two_way(() => {
-    write_file("job/job.txt", three_way)
-    write_driver("mid")
-    expect run_command("job") == refused(
-      "job.txt: tweeter needs either `protect DRIVER by N dB up to N Hz` or `unprotected DRIVER`, above the layouts"
-    )
-  })
-}
-
-test "a driver can't be both protected and unprotected, and one has to be protected"
-    with scenarios {
-  with_two_way(() => {
-    text = two_way.replace("unprotected woofer", "unprotected woofer\nunprotected tweeter")
-    write_file("job/job.txt", text)
-    expect run_command("job")
-      == refused("job.txt:7: tweeter can't have both `protect` and `unprotected` lines")
-    write_file("job/job.txt", text.replace("protect tweeter by 12 dB up to 600 Hz", ""))
-    expect run_command("job")
-      == refused("job.txt: `protect DRIVER by N dB up to N Hz` is needed, above the layouts")
-  })
-}
-
-test "drivers in step get the design for no phase at all, though one is unwrapped" with scenarios {
-  with_two_way(() => {
-    expect run_command("job") == report("in_step")
-
-    // Both turn by 90 degrees an octave.
-    write_file("job/woofer.frd", "20 90 0\n20480 90 -900")
-    write_file(
-      "job/tweeter.frd",
-      "20 90 360\n40 90 270\n80 90 180\n160 90 90\n320 90 0\n640 90 270\n"
-        + "1280 90 180\n2560 90 90\n5120 90 0\n10240 90 270\n20480 90 180",
-    )
-    expect run_command("job") == report("in_step")
-  })
-}
-
-test "impedance files may differ by a little, or outside the audible band" with scenarios {
-  with_two_way(() => {
-    write_file("job/woofer.zma", "5 8 0\n16000 8 0")
-    write_file("job/tweeter.zma", "25 8 0\n40000 8 0")
-    expect run_command("job") == report("uneven_ranges")
-  })
-}
-
-const twin_woofers = """
-  amplifier 4 ohm
-  flatten 100 to 16000 Hz
-  driver upper upper.frd upper.zma
-  driver lower lower.frd lower.zma
-  driver tweeter tweeter.frd tweeter.zma
-  unprotected upper
-  unprotected lower
-  protect tweeter by 12 dB up to 600 Hz
-
-  layout twin-woofer
-    coil L1 amp w
-    capacitor C1 w ground
-    connect upper w ground
-    connect lower w ground
-    capacitor C2 amp t
-    coil L2 t ground
-    connect tweeter t ground
-  """
-
-test "two drivers may be unprotected, and every impedance file equally short" with scenarios {
-  with_two_way(() => {
-    write_file("job/job.txt", twin_woofers)
-    for name in ["upper", "lower"] { write_driver(name, 84, "200 16 0\n10000 16 0") }
-    write_file("job/tweeter.zma", "200 8 0\n10000 8 0")
-    expect run_command("job") == report("twin_woofers")
   })
 }
 
@@ -611,43 +477,6 @@ test "beside a tolerance column, a title like it is ignored" with scenarios {
     write_file("job/job.txt", small_example())
     write_file("job/stock.csv", stock)
     expect run_command("job") == report("tolerance_notes")
-  })
-}
-
-// Keeps just the rows of a measurement from `low` to `high` Hz.
-fn shorten(name: Str, low: F64, high: F64) {
-  text = read_file("job/{name}") else panic("the job has this file")
-  rows = text.lines().filter(row => row.cut(' ').0.to_float() is some(hz) and low <= hz <= high)
-  write_file("job/{name}", rows.join("\n"))
-}
-
-test "a short loudness file can't hide the bass or the treble" with scenarios {
-  (name, low, high, reach) = each(
-    ("tweeter.frd", 1063.0, 20000.0, "down to 100.7 Hz"),
-    ("woofer.frd", 20.0, 4608.2, "up to 14286.7 Hz"),
-  )
-  with_example(() => {
-    shorten(name, low, high)
-    expect run_command("job") == refused(
-      "job.txt: {name} has to reach {reach}, to come within a third of an octave of the other loudness files, or else the job needs `level N dB`"
-    )
-  })
-}
-
-test "a short loudness file is accepted with a level" with scenarios {
-  with_example(() => {
-    write_file("job/job.txt", "level 87 dB\n{small_example()}")
-    shorten("tweeter.frd", 1063.0, 20000.0)
-    expect run_command("job") == report("short_with_level")
-  })
-}
-
-test "loudness files are only compared within the band to flatten" with scenarios {
-  with_example(() => {
-    write_file("job/job.txt", small_example().replace("80 to 18000", "850 to 5800"))
-    shorten("tweeter.frd", 1063.0, 20000.0)
-    shorten("woofer.frd", 20.0, 4608.2)
-    expect run_command("job") == report("narrow_band")
   })
 }
 

@@ -1,13 +1,12 @@
 // What the command is expected to print.
 import server/scenarios { CommandResult }
+import ./jobs { file_in }
 
 const reports = embed "../../test/reports/"
 
 // A run that prints the whole of test/reports/NAME.out, and has a design.
 pub fn report(name: Str) -> CommandResult {
-  (_, bytes) = reports.first_where(((file, _)) => file == "{name}.out")
-    else panic("there's a report of that name")
-  CommandResult { stdout: bytes.utf8_lossy() }
+  CommandResult { stdout: file_in(reports, "{name}.out").utf8_lossy() }
 }
 
 // The same, where no layout has a design.

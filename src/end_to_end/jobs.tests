@@ -101,3 +101,27 @@ pub const three_outcomes = Job {
   layouts: [bare, resistor_only, second_order()],
   stock: stock_csv("small,0.1 mH,0.1,9; L128,1.28 mH,0.2,4; C5,5 uF,,5; C50,50 uF,,9"),
 }
+
+const example_files = embed "../../examples/monitors/"
+
+pub const example_woofer = driver_in(example_files, "woofer")
+pub const example_tweeter = driver_in(example_files, "tweeter")
+
+// The job in examples/monitors, with just its first-order layout.
+pub const example = Job {
+  flatten: "80 to 18000 Hz",
+  drivers: [example_woofer, example_tweeter],
+  protect: ["tweeter by 20 dB up to 850 Hz"],
+  layouts: [first_order()],
+  stock: file_in(example_files, "stock.csv"),
+}
+
+// `files` is a folder that's been embedded.
+pub fn driver_in(files: [(Str, [u8])], name: Str) -> Driver {
+  Driver { name, frd: file_in(files, "{name}.frd"), zma: file_in(files, "{name}.zma") }
+}
+
+pub fn file_in(files: [(Str, [u8])], name: Str) -> List<u8> {
+  (_, bytes) = files.first_where(((file, _)) => file == name) else panic("the folder has this file")
+  bytes
+}

@@ -93,45 +93,10 @@ test "a Latin-1 comment is read, and control characters aren't printed" with sce
   })
 }
 
-const two_way = """
-  amplifier 4 ohm
-  flatten 100 to 16000 Hz
-  driver woofer woofer.frd woofer.zma
-  driver tweeter tweeter.frd tweeter.zma
-  protect tweeter by 12 dB up to 600 Hz
-  unprotected woofer
-
-  layout second-order
-    coil L1 amp w
-    capacitor C1 w ground
-    connect woofer w ground
-    capacitor C2 amp t
-    coil L2 t ground
-    connect tweeter t ground
-  """
-
-const two_way_stock = """
-  id,value,resistance,count
-  L050,0.5 mH,0.1,4
-  L128,1.28 mH,0.2,4
-  C5,5 uF,,4
-  C15,15 uF,,4
-  """
-
 // Gives a driver files of its own, in which it's flat.
 fn write_driver(name: Str, decibels: Int = 90, impedance: Str = "20 8 0\n20000 8 0") {
   write_file("job/{name}.frd", "20 {decibels} 0\n20480 {decibels} 0")
   write_file("job/{name}.zma", impedance)
-}
-
-fn with_two_way(scene: fn()) {
-  with_job(() => {
-    write_file("job/job.txt", two_way)
-    write_file("job/stock.csv", two_way_stock)
-    write_driver("woofer")
-    write_driver("tweeter")
-    scene()
-  })
 }
 
 // The rows have an id, a value, a resistance, a count and a tolerance, with semicolons between
@@ -149,101 +114,6 @@ fn with_stock(job: Str, stock: Str, scene: fn()) {
     write_file("job/woofer.zma", "20 8 0\n170 6.5 0\n1000 8 0\n20000 9 0")
     write_file("job/tweeter.zma", "20 8 0\n20000 8 0")
     scene()
-  })
-}
-
-test "a tolerance with no percent sign is refused with its line" with scenarios {
-  with_tolerances(two_way, "L100,1 mH,0.2,4,5%; C50,5 uF,,4,0.05", () => {
-    expect run_command("job")
-      == refused("stock.csv:3: expected a tolerance from 0% to 50%, as in 2.5%")
-  })
-}
-
-test "the shopping list shows each tolerance as it's written" with scenarios {
-  with_tolerances(two_way, "L100,1 mH,0.2,4,2.50%; C50,5 uF,,4,0%", () => {
-    printed = run_command("job").stdout
-    expect printed.contains("1 mH 2.50% coil") and printed.contains("5 uF 0% capacitor")
-  })
-}
-
-fn with_capacitor_bank(capacitors: Size) -> Text {
-  "{two_way}\nlayout capacitor-bank\ncoil L1 amp w\nconnect woofer w ground\nconnect tweeter t ground\n"
-    + List.filled_by(capacitors, index => "capacitor C{index} amp t").join("\n")
-}
-
-test "a layout of more than 16 parts is refused, but only with tolerances" with scenarios {
-  with_tolerances(with_capacitor_bank(16), "L100,1 mH,0.2,2,5%; C033,330 nF,,32,5%", () => {
-    expect run_command("job") == refused(
-      "job.txt: capacitor-bank has 17 parts, and a layout can have at most 16 when stock.csv has a tolerance column"
-    )
-    write_file("job/stock.csv", "id,value,resistance,count\nL100,1 mH,0.2,2\nC033,330 nF,,32")
-    expect run_command("job").exit_code == 0
-    write_file("job/job.txt", with_capacitor_bank(15))
-    write_file("job/stock.csv", "id,value,resistance,count,tolerance")
-    expect run_command("job").stdout.contains("capacitor-bank  rejected: each speaker needs")
-  })
-}
-
-test "loose parts get another design than measured ones, which is safe in every build"
-    with scenarios {
-  rows = "L100,1 mH,0.2,4,5%; L128,1.28 mH,0.2,4,5%; C39,3.9 uF,,4,10%; C50,5 uF,0.1,4,10%"
-  job = two_way.replace("by 12 dB", "by 23 dB")
-  (stock, name) = each(
-    ("{rows}", "loose_parts"),
-    (rows.replace("5%", "0%").replace("10%", "0%"), "measured_parts"),
-  )
-  with_tolerances(job, stock, () => { expect run_command("job") == report(name) })
-}
-
-test "the worst builds include those where two parts of one id go opposite ways" with scenarios {
-  with_tolerances(two_way, "L090,0.9 mH,0.2,4,5%; C100,10 uF,0.1,4,10%", () => {
-    expect run_command("job") == report("shared_ids")
-  })
-}
-
-test "match is refused if the stock has no tolerances" with scenarios {
-  with_two_way(() => {
-    write_file("job/job.txt", "match 1 dB\n{two_way}")
-    expect run_command("job") == refused("job.txt: `match` needs a tolerance column in stock.csv")
-  })
-}
-
-const matched_pair = """
-  amplifier 4 ohm
-  flatten 100 to 16000 Hz
-  level 89.5 dB
-  match 0.25 dB
-  driver woofer woofer.frd woofer.zma
-  driver tweeter tweeter.frd tweeter.zma
-  protect tweeter by 12 dB up to 600 Hz
-  unprotected woofer
-
-  layout padded
-    coil L1 amp w
-    connect woofer w ground
-    resistor R1 amp p
-    capacitor C1 p t
-    connect tweeter t ground
-  """
-
-test "match picks the tighter parts, of which there are enough" with scenarios {
-  rows = "L056,0.56 mH,0.3,2,2.5%; L068,0.68 mH,0.3,2,10%; C56,5.6 uF,,2,20%; C47,4.7 uF,,2,2%; "
-    + "C56F,5.6 uF,,1,1%; R33,3.3 ohm,,2,5%"
-  with_tolerances(matched_pair, rows, () => {
-    write_file("job/tweeter.frd", "20 93 0\n20000 93 0")
-    expect run_command("job") == report("matched_pair")
-  })
-}
-
-test "a rejection lists the limits that the worst builds break, and then match" with scenarios {
-  rival = "layout first-order\ncoil L1 amp w\nconnect woofer w ground\n"
-    + "capacitor C1 amp t\nconnect tweeter t ground\n"
-  job = two_way
-    .replace("4 ohm", "5 ohm\nmatch 1.2 dB")
-    .replace("by 12 dB", "by 10.2 dB")
-    .replace("layout", "{rival}layout")
-  with_tolerances(job, "L090,0.9 mH,0.2,4,5%; C100,10 uF,0.1,4,10%; C470,47 uF,0.1,2,50%", () => {
-    expect run_command("job") == rejection("rejected_builds")
   })
 }
 
@@ -453,33 +323,6 @@ fn small_example(l1: Str = "") -> Text {
     """
 }
 
-test "tolerances under another title aren't ignored" with scenarios {
-  rows = example_stock.utf8_lossy()
-    .lines()[1..]
-    .map(row => if row.contains("uF") { "{row},10%" } else { "{row},5%" })
-  with_example(() => {
-    write_file("job/stock.csv", "id,value,resistance,count,Tolerance (%)\n{rows.join("\n")}")
-    expect run_command("job") == refused(
-      "stock.csv:1: rename the column `Tolerance (%)`: to `tolerance` if it has the parts' tolerances, or else to a title without `tol`"
-    )
-  })
-}
-
-test "beside a tolerance column, a title like it is ignored" with scenarios {
-  stock = """
-    id,value,resistance,count,tolerance,tolerance notes
-    L068,0.68 mH,0.34,2,5%,measured
-    L100,1 mH,0.42,2,5%,
-    C010,1 uF,0.02,2,10%,from the label
-    C015,1.5 uF,0.02,2,10%,
-    """
-  with_example(() => {
-    write_file("job/job.txt", small_example())
-    write_file("job/stock.csv", stock)
-    expect run_command("job") == report("tolerance_notes")
-  })
-}
-
 test "a # in a pin's id doesn't start a comment" with scenarios {
   with_example(() => {
     write_file("job/job.txt", small_example(l1: "use OLD#2  # the original coil"))
@@ -567,39 +410,5 @@ test "a pin gets the item whose id has the same bytes, or the job is refused" (
     } else {
       expect result == refused("job.txt:8: {id} isn't an id in stock.csv")
     }
-  })
-}
-
-const trap = """
-  amplifier 1 ohm
-  flatten 80 to 18000 Hz
-  match 6 dB
-  driver woofer woofer.frd woofer.zma
-  driver tweeter tweeter.frd tweeter.zma
-  protect tweeter by 6 dB up to 150 Hz
-  unprotected woofer
-  layout trap
-    coil L1 amp w use L015
-    connect woofer w ground
-    coil L2 w x
-    capacitor C2 x ground use C010
-    capacitor C1 amp t use C470
-    connect tweeter t ground
-  """
-
-const trap_stock = """
-  id,value,resistance,count,tolerance
-  L015,0.15 mH,0.15,2,10%
-  L330,3.3 mH,0.81,2,10%
-  C470,47 uF,0.15,2,10%
-  C010,1 uF,0.02,2,10%
-  L390,3.9 mH,0.89,2,0%
-  """
-
-test "a 0% item that fails doesn't hide a looser one that passes" with scenarios {
-  with_example(() => {
-    write_file("job/job.txt", trap)
-    write_file("job/stock.csv", trap_stock)
-    expect run_command("job") == report("exact_rival")
   })
 }

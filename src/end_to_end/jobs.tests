@@ -45,9 +45,20 @@ pub fn alike(frd: [u8] = flat_frd.bytes, zma: [u8] = flat_zma.bytes) -> List<Dri
   [driver("woofer", frd, zma), driver("tweeter", frd, zma)]
 }
 
+// Both sound flat, but the woofer's impedance has a shallow dip at 170 Hz.
+pub const dipping_drivers: List<Driver> = [
+  driver("woofer", zma: "20 8 0\n170 6.5 0\n1000 8 0\n20000 9 0"),
+  driver("tweeter"),
+]
+
 // The rows have an id, a value, a resistance and a count, with semicolons between rows.
 pub fn stock_csv(rows: Str) -> List<u8> {
   concat(["id,value,resistance,count\n", rows.replace("; ", "\n")])
+}
+
+// The same, with a tolerance at the end of each row.
+pub fn stock_csv_with_tolerances(rows: Str) -> List<u8> {
+  concat(["id,value,resistance,count,tolerance\n", rows.replace("; ", "\n")])
 }
 
 // Each part's parameter is what ends its line, such as a pin.
@@ -78,6 +89,16 @@ pub fn second_order(
       connect tweeter t ground
     """
 }
+
+// A first-order layout, with a resistor in front of the tweeter.
+pub const padded = """
+  layout padded
+    coil L1 amp w
+    connect woofer w ground
+    resistor R1 amp p
+    capacitor C1 p t
+    connect tweeter t ground
+  """
 
 const bare = """
   layout bare

@@ -21,10 +21,7 @@ expect_text() {
 example=$(dirname "$0")/../examples/monitors
 
 expect_exit 0 "$PROGRAM" "$example"
-expect_text out 'Shopping list for two speakers'
-expect_text out 'third-order   ripple 0.42 dB (searched, not every choice tried)'
-expect_text out 'second-order  ripple 0.61 dB (searched, not every choice tried)'
-expect_text out 'first-order   ripple 1.27 dB (every choice tried)'
+diff "$(dirname "$0")/reports/monitors.out" out
 
 # The second-order layout has 2.3 million choices. Trying them all shows that the search's was best.
 expect_exit 0 "$PROGRAM" "$example" --effort 3

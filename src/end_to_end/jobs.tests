@@ -137,8 +137,13 @@ pub const example = Job {
   stock: file_in(example_files, "stock.csv"),
 }
 
+const realistic_files = embed "../../test/drivers/"
+
+// The woofer, the mid or the tweeter in test/drivers.
+pub fn realistic(name: Str) -> Driver { driver_in(realistic_files, name) }
+
 // `files` is a folder that's been embedded.
-pub fn driver_in(files: [(Str, [u8])], name: Str) -> Driver {
+fn driver_in(files: [(Str, [u8])], name: Str) -> Driver {
   Driver { name, frd: file_in(files, "{name}.frd"), zma: file_in(files, "{name}.zma") }
 }
 

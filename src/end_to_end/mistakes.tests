@@ -3,7 +3,7 @@
 import server/scenarios
 import ../main { run_job }
 import ./expected { refused }
-import ./jobs { Job, alike, stock_csv, three_outcomes }
+import ./jobs { Job, alike, second_order, stock_csv, three_outcomes }
 
 // The job is read first, then the stock and then the measurements.
 test "a mistake names its file and line" with scenarios {
@@ -14,6 +14,11 @@ test "a mistake names its file and line" with scenarios {
   expect run_job(doubled) == refused("stock.csv:4: C5 is listed twice")
   expect run_job(doubled, job_txt: "".bytes)
     == refused("job.txt: `amplifier N ohm` is needed, above the layouts")
+}
+
+test "a misspelled node is named" with scenarios {
+  expect run_job(Job { layouts: [second_order().replace("C1 w ground", "C1 w gruond")] })
+    == refused("job.txt:8: in second-order, no current can flow through node gruond")
 }
 
 test "a row that a spreadsheet quoted isn't taken for a comment" with scenarios {

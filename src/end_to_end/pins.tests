@@ -3,7 +3,7 @@ import server/scenarios
 import ../main { run_job }
 import ./expected { refused, report }
 import ./jobs {
-  Driver, Job, dipping_drivers, driver_in, example, first_order, second_order, stock_csv,
+  Job, dipping_drivers, example, first_order, realistic, second_order, stock_csv,
   stock_csv_with_tolerances,
 }
 
@@ -20,13 +20,6 @@ fn job_with(layouts: [Text], count_of_old: Int = 8) -> Job {
     ),
   }
 }
-
-const measured = embed "../../test/drivers/"
-
-const realistic_drivers: List<Driver> = [
-  driver_in(measured, "woofer"),
-  driver_in(measured, "tweeter"),
-]
 
 test "a pin's id has to be in the stock list exactly as written" with scenarios {
   id = each("old", "OL", "OLDER")
@@ -106,7 +99,8 @@ test "a pin holds in its own layout alone, and doesn't affect the ranking" with 
     second_order("fresh"),
     first_order("simple", c1: "use C33"),
   ])
-  expect run_job(Job { ..job, drivers: realistic_drivers }) == report("pins_per_layout")
+  expect run_job(Job { ..job, drivers: [realistic("woofer"), realistic("tweeter")] })
+    == report("pins_per_layout")
 }
 
 test "pins bring a layout within the choices that are tried in full" with scenarios {
@@ -130,6 +124,23 @@ test "pins bring a layout within the choices that are tried in full" with scenar
       + "C100,10 uF,,8; C120,12 uF,,8; C150,15 uF,,8; C180,18 uF,,8; C220,22 uF,,8; "
       + "R010,1 ohm,,8; R022,2.2 ohm,,8; R033,3.3 ohm,,8; R047,4.7 ohm,,8; R068,6.8 ohm,,8"
   )
-  expect run_job(Job { ..job_with([layout]), drivers: realistic_drivers, stock })
-    == report("pinned_third_order")
+  expect run_job(Job {
+    ..job_with([layout]),
+    drivers: [realistic("woofer"), realistic("tweeter")],
+    stock,
+  }) == report("pinned_third_order")
+}
+
+test "an unpinned part doesn't take the last pair of a pinned item" with scenarios {
+  job = Job {
+    ..example,
+    protect: ["tweeter by 12 dB up to 600 Hz"],
+    layouts: [second_order("kept", l2: "use OLD")],
+    stock: stock_csv(
+      "L022,0.22 mH,0.18,2; OLD,1 mH,0.4,3; L330,3.3 mH,0.81,2; "
+        + "C022,2.2 uF,0.02,2; C033,3.3 uF,0.02,2; C100,10 uF,0.02,2"
+    ),
+  }
+
+  expect run_job(job) == report("reserved_pair")
 }

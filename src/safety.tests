@@ -1,5 +1,8 @@
 import math { tau }
-import ./samples { bench_of, capacitor, coil, driver_of, first_order, layout_of, second_order }
+import ./samples {
+  bench_of, capacitor, coil, driver_of, first_order, layout_of, second_order,
+  woofer_with_narrow_dip,
+}
 
 const settings = "amplifier 4 ohm; flatten 100 to 10000 Hz; protect tweeter by 12 dB up to 400 Hz"
 
@@ -28,9 +31,7 @@ test "bass that gets through at the tweeter's resonance is found" {
 }
 
 test "a dip in one measured point is found, outside the band that's flattened" {
-  woofer =
-    driver_of("woofer", "20 90 0; 20000 90 0", "20 8 0; 50.01 8 0; 50.02 2 0; 50.03 8 0; 20000 8 0")
-  bench = bench_of(settings, woofer: woofer)
+  bench = bench_of(settings, woofer_with_narrow_dip())
   layout = layout_of(first_order)
   finding = inspect(bench, Circuit(layout, [coil(1e-3), capacitor(5e-6)]), bench.limits[0])
   expect finding.lowest.hz.is_near(50.02, 1e-4) and finding.lowest.value.is_near(2.0, 0.05)

@@ -7,6 +7,10 @@ import ./layout { Layout }
 import ./statement
 import ./stock { Item }
 
+// Small numbers, from which tests draw a job's figures.
+pub type Step = Int where 1 <= it <= 12
+pub type Count = Int where 1 <= it <= 4
+
 // Semicolons stand for line breaks.
 pub fn layout_of(
   body: Str,
@@ -28,6 +32,11 @@ pub fn driver_of(name: Str, loudness: Str, impedance: Str) -> Driver {
 
 // A driver that's 90 dB loud and a plain 8 ohms, from 20 Hz to 20 kHz.
 pub fn ideal(name: Str) -> Driver { driver_of(name, "20 90 0; 20000 90 0", "20 8 0; 20000 8 0") }
+
+// An ideal woofer, but for one measurement of 2 ohms at 50.02 Hz, which any sweep steps over.
+pub fn woofer_with_narrow_dip() -> Driver {
+  driver_of("woofer", "20 90 0; 20000 90 0", "20 8 0; 50.01 8 0; 50.02 2 0; 50.03 8 0; 20000 8 0")
+}
 
 // `settings` are lines of a job file, with semicolons for line breaks. The woofer is unprotected.
 pub fn bench_of(

@@ -1,8 +1,6 @@
 import ./samples {
-  bench_of, driver_of, first_order, layout_of, second_order, stock_of, stock_with_tolerances,
+  Step, bench_of, driver_of, first_order, layout_of, second_order, stock_of, stock_with_tolerances,
 }
-
-type Step = Int where 1 <= it <= 12
 
 // The search minimizes the score, but the technician is shown the ripple, so the two have to agree.
 test "a score is the judge's ripple, and stopping early doesn't change it" (

@@ -1,7 +1,8 @@
 import ./job { Job }
 import ./safety { Finding, Reading }
 import ./samples {
-  bench_of, driver_of, first_order, layout_of, second_order, stock_of, stock_with_tolerances,
+  Count, Step, bench_of, driver_of, first_order, layout_of, second_order, stock_of,
+  stock_with_tolerances, woofer_with_narrow_dip,
 }
 
 const settings = "amplifier 4 ohm; flatten 200 to 10000 Hz; protect tweeter by 12 dB up to 400 Hz"
@@ -37,10 +38,8 @@ test "the flattest choice gives way when it's unsafe at one narrow spot" {
   layout = layout_of(first_order)
   expect ids(best_design(bench_of(settings), stock, layout).approved(), stock) == "flat C"
 
-  woofer =
-    driver_of("woofer", "20 90 0; 20000 90 0", "20 8 0; 50.01 8 0; 50.02 2 0; 50.03 8 0; 20000 8 0")
-  expect ids(best_design(bench_of(settings, woofer: woofer), stock, layout).approved(), stock)
-    == "lossy C"
+  bench = bench_of(settings, woofer_with_narrow_dip())
+  expect ids(best_design(bench, stock, layout).approved(), stock) == "lossy C"
 }
 
 test "a narrow dip counts when the closest to safe is chosen" {
@@ -59,9 +58,6 @@ test "a stock of parts that can't be calculated gives no design" {
   expect best_design(bench_of(settings), stock, layout_of(first_order))
     is :judged(:incalculable, :exhaustive)
 }
-
-type Step = Int where 1 <= it <= 12
-type Count = Int where 1 <= it <= 4
 
 // The plain way is to put every choice and all four polarities before the judge.
 test "matches judging every choice" (values: [Step; 4], counts: [Count; 3], ohms: Step, cut: Step) {
@@ -286,9 +282,7 @@ test "a layout with more choices than an Int can count isn't tried in full" {
 }
 
 test "the flattest choice gives way when one build is unsafe at one narrow spot" {
-  woofer =
-    driver_of("woofer", "20 90 0; 20000 90 0", "20 8 0; 50.01 8 0; 50.02 2 0; 50.03 8 0; 20000 8 0")
-  bench = bench_of("{settings}; level 90 dB", woofer)
+  bench = bench_of("{settings}; level 90 dB", woofer_with_narrow_dip())
   layout = layout_of("resistor R1 amp pad; {first_order.replace("amp", "pad")}")
   (tolerance, pad) = each(("1%", "least"), ("10%", "more"))
   stock = stock_with_tolerances(
@@ -300,9 +294,7 @@ test "the flattest choice gives way when one build is unsafe at one narrow spot"
 
 test "a lead that the judge refuses is searched again, and doesn't hide a safe one" {
   // A new scout doesn't see the dip, where the least pad is too small in some builds.
-  woofer =
-    driver_of("woofer", "20 90 0; 20000 90 0", "20 8 0; 50.01 8 0; 50.02 2 0; 50.03 8 0; 20000 8 0")
-  bench = bench_of("{settings}; level 90 dB", woofer)
+  bench = bench_of("{settings}; level 90 dB", woofer_with_narrow_dip())
   layout = layout_of("resistor R1 amp pad; {first_order.replace("amp", "pad")}")
   stock = stock_with_tolerances(
     "L,0.64 mH,0.01,2,5%; C,10 uF,,2,5%; least,2.1 ohm,,2,10%; more,3 ohm,,2,10%; most,4 ohm,,2,0%"

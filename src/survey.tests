@@ -1,7 +1,4 @@
-import ./samples { bench_of, driver_of, layout_of, stock_with_tolerances }
-
-type Step = Int where 1 <= it <= 12
-type Count = Int where 1 <= it <= 4
+import ./samples { Count, Step, bench_of, driver_of, layout_of, stock_with_tolerances }
 
 test "the dials come to every setting once" (counts: [Count; 4]) {
   sizes = counts.map(count => Size(count))

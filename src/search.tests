@@ -1,3 +1,4 @@
+import ./every_choice { expect_best, expect_flattest, judge_every_choice }
 import ./job { Job }
 import ./safety { Finding, Reading }
 import ./samples {
@@ -57,127 +58,6 @@ test "a stock of parts that can't be calculated gives no design" {
   stock = stock_of("L,1 mH,0.1,2; C,1{"0".repeat(300)} uF,,2")
   expect best_design(bench_of(settings), stock, layout_of(first_order))
     is :judged(:incalculable, :exhaustive)
-}
-
-// The plain way is to put every choice and all four polarities before the judge.
-test "matches judging every choice" (values: [Step; 4], counts: [Count; 3], ohms: Step, cut: Step) {
-  set_time_limit(120s)
-  woofer = driver_of("woofer", "200 88 0; 900 90 -20; 3200 84 -120", "200 6 5; 3200 14 40")
-  tweeter =
-    driver_of("tweeter", "200 70 150; 900 92 60; 3200 91 0", "200 6 10; 700 15 0; 3200 6 -5")
-  bench = bench_of(
-    "amplifier {F64(ohms) / 2.0} ohm; flatten 400 to 3200 Hz; protect tweeter by {cut} dB up to 500 Hz",
-    woofer,
-    tweeter,
-  )
-  stock = stock_of(
-    "L,{values[0] * 300} uH,0.3,2; A,{values[1] * 2} uF,,{counts[0]}; "
-      + "B,{values[2] * 3} uF,,{counts[1]}; C,{values[3] * 5} uF,,{counts[2]}"
-  )
-  layout = layout_of("{first_order}; capacitor C2 w ground")
-
-  var ripples = List<F64>()
-  for first in 1..4 {
-    for second in 1..4 {
-      for signs in 0..4 {
-        choice = Choice { picks: [0, first, second], reversed: [signs / 2 == 1, signs % 2 == 1] }
-        if design.judge(bench, stock, layout, choice) is :approved(one) {
-          ripples.push(one.flatness.ripple)
-        }
-      }
-    }
-  }
-
-  found = best_design(bench, stock, layout).approved()
-  expect (found is none) == ripples.is_empty()
-  if found is some(best) {
-    expect ripples.all(ripple => best.flatness.ripple <= ripple + 1e-9)
-  }
-}
-
-test "no choice is closer to safe than the one that a rejection shows" (
-  values: [Step; 4],
-  resistances: [Step; 2],
-  dip: [Step; 2],
-  cut: Step,
-) {
-  set_time_limit(120s)
-  hz = 200 + 50 * dip[0]
-  woofer = driver_of(
-    "woofer",
-    "200 90 0; 1000 90 0",
-    "200 6 5; {hz - 5} 7 -20; {hz} {F64(dip[1]) / 2.0} 0; {hz + 5} 7 20; 1000 9 30",
-  )
-  bench = bench_of(
-    "amplifier 7 ohm; flatten 900 to 1000 Hz; protect tweeter by {cut} dB up to 500 Hz",
-    woofer,
-    driver_of("tweeter", "200 90 0; 1000 90 0", "200 8 0; 1000 8 0"),
-  )
-  stock = stock_of(
-    "L,{values[0] * 300} uH,{F64(resistances[0]) / 4.0},2; A,{values[1] * 2} uF,,2; "
-      + "M,{values[2] * 200} uH,{F64(resistances[1]) / 4.0},2; B,{values[3] * 5} uF,,2"
-  )
-  layout = layout_of(first_order)
-
-  :judged(shown, :exhaustive) = best_design(bench, stock, layout) else panic("it has few choices")
-  if shown is :approved(_) { return }
-  for coil in [0, 2] {
-    for capacitor in [1, 3] {
-      choice = Choice { picks: [coil, capacitor], reversed: [false, false] }
-      other = design.judge(bench, stock, layout, choice)
-      expect other is :unsafe(_) and standing(shown).1 <= standing(other).1 + 0.01
-    }
-  }
-}
-
-// Every part has two items to choose from here, and two drivers have limits of their own.
-test "a three-way matches judging every choice" (
-  values: [Step; 4],
-  cuts: [Step; 2],
-  phases: [Step; 2],
-  level: Step?,
-) {
-  set_time_limit(120s)
-  aim = if level is some(step) { "level {80 + step} dB" } else { "" }
-  text = "amplifier 2.5 ohm; flatten 800 to 1200 Hz; {aim}; "
-    + "driver woofer - -; driver mid - -; driver tweeter - -; unprotected woofer; "
-    + "protect tweeter by {cuts[0]} dB up to 850 Hz; protect mid by {F64(cuts[1]) / 2.0} dB up to 820 Hz; "
-    + "layout trial; coil L1 amp w; connect woofer w ground; "
-    + "capacitor C1 amp m; connect mid m ground; capacitor C2 amp t; connect tweeter t ground"
-  job = Job.parse(text.replace(";", "\n"))
-  bench = Bench(job, [
-    driver_of("woofer", "800 90 0; 1200 86 -40", "800 6 5; 1200 9 30"),
-    driver_of("mid", "800 86 {phases[0] * 30}; 1200 90 {phases[0] * 30}", "800 8 0; 1200 7 0"),
-    driver_of(
-      "tweeter",
-      "800 84 {phases[1] * 30}; 1200 93 {phases[1] * 30}",
-      "800 12 0; 1200 6 -5",
-    ),
-  ])
-  stock = stock_of(
-    "L,{values[0] * 300} uH,0.3,2; M,{values[1] * 200} uH,0.1,2; "
-      + "A,{values[2] * 2} uF,,4; B,{values[3] * 3} uF,,4"
-  )
-
-  var ripples = List<F64>()
-  for bits in 0..64 {
-    digits = List.filled_by(6, place => (bits >> place) & 1)
-    choice = Choice {
-      picks: [digits[0], 2 + digits[1], 2 + digits[2]],
-      reversed: digits[3..].map(digit => digit == 1),
-    }
-
-    if design.judge(bench, stock, job.layouts[0], choice) is :approved(one) {
-      ripples.push(one.flatness.ripple)
-    }
-  }
-
-  found = best_design(bench, stock, job.layouts[0]).approved()
-  expect (found is none) == ripples.is_empty()
-  if found is some(best) {
-    expect ripples.all(ripple => best.flatness.ripple <= ripple + 1e-9)
-    expect not best.choice.reversed[0]
-  }
 }
 
 test "with a level to aim for, the search pads the drivers down to it" {
@@ -310,6 +190,109 @@ test "a lead that the judge refuses is searched again, and doesn't hide a safe o
     and ids(found, stock) == "more L C"
 }
 
+test "a pinned part counts as one option toward the choices that are tried in full" {
+  layout = layout_of(second_order.replace("amp w", "amp w use L2"))
+  shelf = Shelf(graded_stock(2), layout)
+  expect has_at_most(shelf, 7 * 7 * 7 * 2) and not has_at_most(shelf, 7 * 7 * 7 * 2 - 1)
+}
+
+const side_by_side = "capacitor C1 amp t; connect woofer t ground; connect tweeter t ground"
+
+test "a choice that cancels at one measured frequency doesn't hide one that passes" {
+  tweeter = driver_of(
+    "tweeter",
+    "20 84 0; 1233 84 0; 1234 90 0; 1235 84 0; 20000 84 0",
+    "20 8 0; 20000 8 0",
+  )
+  bench = bench_of("{settings.replace("4 ohm", "2 ohm")}; level 70 dB", tweeter: tweeter)
+  budget = each(Budget.for_effort(1), heuristic_only)
+  found = best_design(bench, stock_of("C,10 uF,,2"), layout_of(side_by_side), budget).approved()
+  expect found?.choice.reversed == some([false, false].list())
+}
+
+// The rest compare the search with judging every choice, on generated jobs.
+
+test "matches judging every choice" (values: [Step; 4], counts: [Count; 3], ohms: Step, cut: Step) {
+  set_time_limit(120s)
+  woofer = driver_of("woofer", "200 88 0; 900 90 -20; 3200 84 -120", "200 6 5; 3200 14 40")
+  tweeter =
+    driver_of("tweeter", "200 70 150; 900 92 60; 3200 91 0", "200 6 10; 700 15 0; 3200 6 -5")
+  bench = bench_of(
+    "amplifier {F64(ohms) / 2.0} ohm; flatten 400 to 3200 Hz; protect tweeter by {cut} dB up to 500 Hz",
+    woofer,
+    tweeter,
+  )
+  stock = stock_of(
+    "L,{values[0] * 300} uH,0.3,2; A,{values[1] * 2} uF,,{counts[0]}; "
+      + "B,{values[2] * 3} uF,,{counts[1]}; C,{values[3] * 5} uF,,{counts[2]}"
+  )
+  layout = layout_of("{first_order}; capacitor C2 w ground")
+  expect_best(best_design(bench, stock, layout), judge_every_choice(bench, stock, layout))
+}
+
+test "no choice is closer to safe than the one that a rejection shows" (
+  values: [Step; 4],
+  resistances: [Step; 2],
+  dip: [Step; 2],
+  cut: Step,
+) {
+  set_time_limit(120s)
+  hz = 200 + 50 * dip[0]
+  woofer = driver_of(
+    "woofer",
+    "200 90 0; 1000 90 0",
+    "200 6 5; {hz - 5} 7 -20; {hz} {F64(dip[1]) / 2.0} 0; {hz + 5} 7 20; 1000 9 30",
+  )
+  bench = bench_of(
+    "amplifier 7 ohm; flatten 900 to 1000 Hz; protect tweeter by {cut} dB up to 500 Hz",
+    woofer,
+    driver_of("tweeter", "200 90 0; 1000 90 0", "200 8 0; 1000 8 0"),
+  )
+  stock = stock_of(
+    "L,{values[0] * 300} uH,{F64(resistances[0]) / 4.0},2; A,{values[1] * 2} uF,,2; "
+      + "M,{values[2] * 200} uH,{F64(resistances[1]) / 4.0},2; B,{values[3] * 5} uF,,2"
+  )
+  layout = layout_of(first_order)
+
+  (outcome, verdicts) =
+    (best_design(bench, stock, layout), judge_every_choice(bench, stock, layout))
+  expect outcome is :judged(_, :exhaustive)
+  expect outcome.approved() is not none or verdicts.all(verdict => verdict is :unsafe(_))
+  expect_best(outcome, verdicts)
+}
+
+// Every part has two items to choose from here, and two drivers have limits of their own.
+test "a three-way matches judging every choice" (
+  values: [Step; 4],
+  cuts: [Step; 2],
+  phases: [Step; 2],
+  level: Step?,
+) {
+  set_time_limit(120s)
+  aim = if level is some(step) { "level {80 + step} dB" } else { "" }
+  text = "amplifier 2.5 ohm; flatten 800 to 1200 Hz; {aim}; "
+    + "driver woofer - -; driver mid - -; driver tweeter - -; unprotected woofer; "
+    + "protect tweeter by {cuts[0]} dB up to 850 Hz; protect mid by {F64(cuts[1]) / 2.0} dB up to 820 Hz; "
+    + "layout trial; coil L1 amp w; connect woofer w ground; "
+    + "capacitor C1 amp m; connect mid m ground; capacitor C2 amp t; connect tweeter t ground"
+  job = Job.parse(text.replace(";", "\n"))
+  bench = Bench(job, [
+    driver_of("woofer", "800 90 0; 1200 86 -40", "800 6 5; 1200 9 30"),
+    driver_of("mid", "800 86 {phases[0] * 30}; 1200 90 {phases[0] * 30}", "800 8 0; 1200 7 0"),
+    driver_of(
+      "tweeter",
+      "800 84 {phases[1] * 30}; 1200 93 {phases[1] * 30}",
+      "800 12 0; 1200 6 -5",
+    ),
+  ])
+  stock = stock_of(
+    "L,{values[0] * 300} uH,0.3,2; M,{values[1] * 200} uH,0.1,2; "
+      + "A,{values[2] * 2} uF,,4; B,{values[3] * 3} uF,,4"
+  )
+  layout = job.layouts[0]
+  expect_best(best_design(bench, stock, layout), judge_every_choice(bench, stock, layout))
+}
+
 // The limits are drawn so that some jobs have many passing choices, some few, and some none.
 test "with tolerances, it matches judging every choice" (
   values: [Step; 4],
@@ -339,20 +322,12 @@ test "with tolerances, it matches judging every choice" (
   )
   layout = layout_of("{first_order}; capacitor C2 w ground")
 
-  :judged(shown, :exhaustive) = best_design(bench, stock, layout) else panic("it has few choices")
-  for bits in 0..16 {
-    digits = List.filled_by(4, place => (bits >> place) & 1)
-    choice = Choice {
-      picks: [digits[0], 2 + digits[1], 2 + digits[2]],
-      reversed: [false, digits[3] == 1],
-    }
-
-    (rank, decibels) = standing(design.judge(bench, stock, layout, choice))
-    expect standing(shown) <= (rank, decibels + if shown is :approved(_) { 1e-9 } else { 0.01 })
-  }
+  outcome = best_design(bench, stock, layout)
+  expect outcome is :judged(_, :exhaustive)
+  expect_best(outcome, judge_every_choice(bench, stock, layout))
 }
 
-type Capacitor = Int where 1 <= it <= 3  // A position in the stock list, after the coil.
+type Capacitor = Int where 1 <= it <= 3  // The number in its stock id.
 type ScantCount = Int where 1 <= it <= 6
 
 // The stock is scant, so pinned and unpinned parts often want the same item.
@@ -376,52 +351,10 @@ test "with pins, it matches judging every choice that keeps them" (
       + "capacitor C2 amp t {endings[1]}; capacitor C3 t ground {endings[2]}; connect tweeter t ground"
   )
 
-  var standings = List<Standing>()
-  for code in 0..54 {
-    capacitors = [code % 3 + 1, code / 3 % 3 + 1, code / 9 % 3 + 1]
-    if not keeps(capacitors.map(item => Size(item)), pins) { continue }
-    choice = Choice {
-      picks: [0, capacitors[0], capacitors[1], capacitors[2]],
-      reversed: [false, code >= 27],
-    }
-
-    verdict = design.judge(bench, stock, layout, choice)
-    if verdict is not :out_of_stock { standings.push(standing(verdict)) }
-  }
-
+  verdicts = judge_every_choice(bench, stock, layout)
   for budget in [Budget.for_effort(1), heuristic_only] {
-    outcome = best_design(bench, stock, layout, budget)
-    expect (outcome is :short(_)) == standings.is_empty()
-    :judged(shown, _) = outcome else continue
-    if shown is :approved(found) { expect keeps(found.choice.picks[1..], pins) }
-    for (rank, decibels) in standings {
-      expect standing(shown) <= (rank, decibels + if shown is :approved(_) { 1e-9 } else { 0.01 })
-    }
+    expect_best(best_design(bench, stock, layout, budget), verdicts)
   }
-}
-
-fn keeps(picks: [Size], pins: [Capacitor?]) -> Bool {
-  every index, pin in pins { pin is none or pin == some(picks[index]) }
-}
-
-test "a pinned part counts as one option toward the choices that are tried in full" {
-  layout = layout_of(second_order.replace("amp w", "amp w use L2"))
-  shelf = Shelf(graded_stock(2), layout)
-  expect has_at_most(shelf, 7 * 7 * 7 * 2) and not has_at_most(shelf, 7 * 7 * 7 * 2 - 1)
-}
-
-const side_by_side = "capacitor C1 amp t; connect woofer t ground; connect tweeter t ground"
-
-test "a choice that cancels at one measured frequency doesn't hide one that passes" {
-  tweeter = driver_of(
-    "tweeter",
-    "20 84 0; 1233 84 0; 1234 90 0; 1235 84 0; 20000 84 0",
-    "20 8 0; 20000 8 0",
-  )
-  bench = bench_of("{settings.replace("4 ohm", "2 ohm")}; level 70 dB", tweeter: tweeter)
-  budget = each(Budget.for_effort(1), heuristic_only)
-  found = best_design(bench, stock_of("C,10 uF,,2"), layout_of(side_by_side), budget).approved()
-  expect found?.choice.reversed == some([false, false].list())
 }
 
 // At each of two spots, the tweeter's sound may equal the woofer's, or be too loud to calculate.
@@ -445,13 +378,11 @@ test "with sound that can't be calculated in places, it matches judging every ch
   stock = stock_of("A,{values[0]} uF,,2; B,{values[1] * 2} uF,,2")
   layout = layout_of(side_by_side)
 
-  var ripples = List<F64>()
-  for bits in 0..4 {
-    choice = Choice { picks: [bits % 2], reversed: [false, bits >= 2] }
-    if design.judge(bench, stock, layout, choice) is :approved(one) {
-      ripples.push(one.flatness.ripple)
-    }
-  }
-
-  expect best_design(bench, stock, layout).approved()?.flatness.ripple == ripples.min()
+  // Only the design is compared. The search passes over a choice whose sound it can't calculate,
+  // even if that's the closest to safe.
+  expect_flattest(
+    best_design(bench, stock, layout),
+    judge_every_choice(bench, stock, layout),
+    rounding: 0.0,
+  )
 }

@@ -17,6 +17,15 @@ pub type Subject = load | cut(Size)
 // The subject has to be at least `least`, throughout the band.
 pub data Limit { subject: Subject, least: F64, band: Band }
 
+// By how many dB this value of the subject misses the limit.
+pub fn Limit.miss(self, value: F64) -> F64 {
+  if value >= @least { return 0.0 }
+  match @subject {
+    :load => 20.0 * (@least / value).log10()
+    :cut(_) => @least - value
+  }
+}
+
 pub type Bench {
   pub readonly drivers: List<Driver>,
   pub readonly electrical: Band,  // Where the circuit can be solved.

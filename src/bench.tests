@@ -24,6 +24,13 @@ test "a short loudness sweep narrows what's flattened, but not what's kept safe"
   ]
 }
 
+test "a miss is measured in dB, and a value that equals its limit doesn't miss" {
+  bench = bench_of("amplifier 4 ohm; flatten 400 to 1600 Hz; protect tweeter by 12 dB up to 300 Hz")
+  (load, cut) = (bench.limits[0], bench.limits[1])
+  expect load.miss(0.4).is_near(20.0, 1e-9) and cut.miss(9.0) == 3.0
+  expect load.miss(4.0) == 0.0 and cut.miss(12.0) == 0.0
+}
+
 test "a job that can't be judged is refused" {
   expect refusal("20 90 0; 20000 90 0", "500 8 0; 20000 8 0")
     == "can't protect tweeter up to 400 Hz, as impedance was measured for every driver only over 500 to 20000 Hz"

@@ -5,7 +5,6 @@ import ./bench { Bench }
 import ./design { Choice, Verdict }
 import ./fault { Fault }
 import ./layout { Layout }
-import ./scout
 import ./search { Outcome }
 import ./stock { Item }
 
@@ -73,5 +72,5 @@ fn expect_closest_to_safe(outcome: Outcome, verdicts: [Verdict]) {
 }
 
 fn largest_miss(faults: [Fault]) -> F64 {
-  faults.map(scout.miss_of).max() else panic("an unsafe verdict has a fault")
+  faults.map(fault => fault.miss()).max() else panic("an unsafe verdict has a fault")
 }

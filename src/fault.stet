@@ -26,6 +26,18 @@ pub spec fn Fault.is_real(self) -> Bool {
   }
 }
 
+// By how many dB the limit is missed.
+pub fn Fault.miss(self) -> F64 {
+  match self {
+    :breach(finding, _) => finding.limit.miss(finding.lowest.value)
+    :mismatch(difference, most) => difference.widest.decibels - most
+  }
+}
+
+pub fn largest_miss(faults: [Fault]) -> F64 {
+  faults.map(fault => fault.miss()).max() else panic("an unsafe verdict has a fault")
+}
+
 // To see the fault again, it's enough to try `builds()` at this frequency.
 pub fn Fault.hz(self) -> F64 {
   match self {

@@ -1,7 +1,7 @@
 // Scores choices quickly, for the search. It looks at fewer frequencies and builds than
 // `design.judge`, which has the last word on safety.
 import random
-import ./bench { Bench, Limit }
+import ./bench { Bench }
 import ./circuit { Circuit }
 import ./complex { Complex }
 import ./design { Choice }
@@ -13,18 +13,18 @@ import ./safety
 import ./sensitivity { Sensitivity }
 import ./stock { Item }
 
-// Lower is better, and any safe choice beats any unsafe one. `shortfall` is the most dB by which a
+// Lower is better, and any safe choice beats any unsafe one. `miss` is the most dB by which a
 // limit is missed, and `squares` is the sum of the sound's squared deviations.
-pub data Score { shortfall: F64, squares: F64 }
+pub data Score { miss: F64, squares: F64 }
 
 pub Score is Ordered
 
-pub const perfect = Score { shortfall: 0.0, squares: 0.0 }
-pub const worst = Score { shortfall: F64.infinity(), squares: F64.infinity() }
+pub const perfect = Score { miss: 0.0, squares: 0.0 }
+pub const worst = Score { miss: F64.infinity(), squares: F64.infinity() }
 
 // A score that can't be calculated beats nothing.
 fn Score.beats(self, bar: Score) -> Bool {
-  not @shortfall.is_nan() and @squares.is_finite() and self < bar
+  not @miss.is_nan() and @squares.is_finite() and self < bar
 }
 
 // The drivers at one frequency. It has `sounds` only if it counts toward flatness.
@@ -112,13 +112,13 @@ pub fn Scout.learn_null(edit self, choice: Choice) -> Bool {
   true
 }
 
-// A scout that lets a choice miss its limits, at a price: each dB of shortfall counts for about
-// this much in the square of its ripple.
+// A scout that lets a choice miss its limits, at a price: each dB that it misses by counts for
+// about this much in the square of its ripple.
 pub fn Scout.lenient(self, price: F64) -> Scout { Scout { ..self, price } }
 
 fn Scout.priced(self, score: Score) -> Score {
   price = @price else return score
-  Score { shortfall: 0.0, squares: score.squares + price * score.shortfall * F64(@probes.size) }
+  Score { miss: 0.0, squares: score.squares + price * score.miss * F64(@probes.size) }
 }
 
 // Returns the choice's score if it's below `bar`.
@@ -133,7 +133,7 @@ pub fn Scout.score_up_to(self, choice: Choice, bar: Score) -> Score {
   var score = perfect
 
   // Most choices lose to a safe one by their ripple, and to an unsafe one by their worst builds.
-  _ = if bar.shortfall == 0.0 {
+  _ = if bar.miss == 0.0 {
     @add_stated_build(edit score, choice, bar) and @add_other_builds(edit score, choice, bar)
   } else {
     @add_other_builds(edit score, choice, bar) and @add_stated_build(edit score, choice, bar)
@@ -154,7 +154,7 @@ fn Scout.add_stated_build(self, edit score: Score, choice: Choice, bar: Score) -
   var deviation = Deviation(@bench.level)
   for probe in @probes {
     circuit.solve(probe.hz, probe.loads)
-    score.shortfall = max(score.shortfall, @largest_shortfall(circuit, probe.hz))
+    score.miss = max(score.miss, @miss_at(circuit, probe.hz))
     if probe.sounds is some(sounds) {
       deviation.add(response.summed_level(circuit, sounds, choice.reversed))
       score.squares = deviation.squares
@@ -187,13 +187,13 @@ fn Scout.add_other_builds(self, edit score: Score, choice: Choice, bar: Score) -
     var circuits = circuits_of(kit, builds)
     for edit circuit in circuits {
       circuit.solve(probe.hz, probe.loads)
-      score.shortfall = max(score.shortfall, @largest_shortfall(circuit, probe.hz))
+      score.miss = max(score.miss, @miss_at(circuit, probe.hz))
     }
 
     if @bench.max_gap is some(most) and probe.sounds is some(sounds) {
       circuits.push(guide.stated)
       levels = circuits.map(circuit => response.summed_level(circuit, sounds, choice.reversed))
-      score.shortfall = max(score.shortfall, span(levels) - most)
+      score.miss = max(score.miss, span(levels) - most)
     }
 
     if not @priced(score).beats(bar) { return false }
@@ -234,12 +234,12 @@ fn span(levels: [F64]) -> F64 {
   highest - lowest
 }
 
-// `hz` is the frequency that the circuit was last solved for.
-inline fn Scout.largest_shortfall(self, solved: Circuit, hz: F64) -> F64 {
+// The largest miss of any limit at `hz`, which the circuit was last solved for.
+inline fn Scout.miss_at(self, solved: Circuit, hz: F64) -> F64 {
   var largest = 0.0
   for limit in @bench.limits {
     if not limit.band.has(hz) { continue }
-    largest = max(largest, shortfall(limit, safety.value_of(limit.subject, solved)))
+    largest = max(largest, limit.miss(safety.value_of(limit.subject, solved)))
   }
 
   largest
@@ -252,22 +252,5 @@ pub const negligible_decibels = 0.01
 // Whether the scout takes a choice for safer than it is, given that it misses a limit by `miss` dB.
 pub fn Scout.is_misled(self, choice: Choice, miss: F64) -> Bool {
   score = @score_below(choice, worst) else return false
-  score.shortfall == 0.0 or miss.is_nan() or miss > score.shortfall + negligible_decibels
-}
-
-// In dB, as a score's shortfall is.
-pub fn miss_of(fault: Fault) -> F64 {
-  match fault {
-    :breach(finding, _) => shortfall(finding.limit, finding.lowest.value)
-    :mismatch(difference, most) => difference.widest.decibels - most
-  }
-}
-
-// By how many dB a value misses its limit.
-fn shortfall(limit: Limit, value: F64) -> F64 {
-  if value >= limit.least { return 0.0 }
-  match limit.subject {
-    :load => 20.0 * (limit.least / value).log10()
-    :cut(_) => limit.least - value
-  }
+  score.miss == 0.0 or miss.is_nan() or miss > score.miss + negligible_decibels
 }

@@ -1,3 +1,4 @@
+import ./fault { largest_miss }
 import ./samples {
   Step, bench_of, driver_of, first_order, layout_of, second_order, stock_of, stock_with_tolerances,
 }
@@ -22,19 +23,12 @@ test "a score is the judge's ripple, and stopping early doesn't change it" (
   watcher = Scout(bench, stock, layout)
   score = watcher.score_below(choice, worst) else panic("it can be calculated")
   ripple = (score.squares / F64(response.judged_frequencies(bench).size)).sqrt()
-  expect score.shortfall == 0.0 and ripple.is_near(found.flatness.ripple, 1e-9)
+  expect score.miss == 0.0 and ripple.is_near(found.flatness.ripple, 1e-9)
   expect watcher.score_below(choice, Score { ..score, squares: score.squares * 1.000001 }) == score
   expect watcher.score_below(choice, score) is none
 
   bar = Score { ..score, squares: score.squares / 2.0 }
   expect bar <= watcher.score_up_to(choice, bar) <= score
-}
-
-test "a miss is measured in dB, and a value that equals its limit doesn't miss" {
-  bench = bench_of("amplifier 4 ohm; flatten 400 to 1600 Hz; protect tweeter by 12 dB up to 300 Hz")
-  (load, cut) = (bench.limits[0], bench.limits[1])
-  expect shortfall(load, 0.4).is_near(20.0, 1e-9) and shortfall(cut, 9.0) == 3.0
-  expect shortfall(load, 4.0) == 0.0 and shortfall(cut, 12.0) == 0.0
 }
 
 test "a new scout guesses the builds that are at fault, whichever kind of bar it has" {
@@ -51,9 +45,9 @@ test "a new scout guesses the builds that are at fault, whichever kind of bar it
 
   watcher = Scout(bench, stock, layout)
   score = watcher.score_below(choice, worst) else panic("it can be calculated")
-  expect miss_of(fault) - 0.05 < score.shortfall <= miss_of(fault)
-  expect watcher.score_below(choice, Score { ..worst, shortfall: 0.0 }) is none
-  expect watcher.score_below(choice, Score { ..worst, shortfall: score.shortfall }) == score
+  expect fault.miss() - 0.05 < score.miss <= fault.miss()
+  expect watcher.score_below(choice, Score { ..worst, miss: 0.0 }) is none
+  expect watcher.score_below(choice, Score { ..worst, miss: score.miss }) == score
 }
 
 test "a lenient scout prefers a flat near miss to a muffled choice that passes" {
@@ -103,10 +97,10 @@ test "a scout that has learned every choice's faults finds the same misses as th
       if bench.electrical.has(fault.hz()) { _ = watcher.learn(fault) }
     }
 
-    misses.push((choice, faults.map(miss_of).max() else panic("it has a fault")))
+    misses.push((choice, largest_miss(faults)))
   }
 
   for (choice, miss) in misses {
-    expect watcher.score_below(choice, worst) is some(score) and score.shortfall.is_near(miss, 1e-6)
+    expect watcher.score_below(choice, worst) is some(score) and score.miss.is_near(miss, 1e-6)
   }
 }

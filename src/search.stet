@@ -4,7 +4,7 @@ import parallel
 import ./bench { Bench }
 import ./design { Choice, Design, Verdict }
 import ./evolve
-import ./fault { Fault }
+import ./fault { Fault, largest_miss }
 import ./layout { Layout }
 import ./response
 import ./scout { Scout }
@@ -229,11 +229,6 @@ fn standing(verdict: Verdict) -> Standing {
     :unsafe(faults) => (1, largest_miss(faults))
     :incalculable | :out_of_stock => (2, 0.0)
   }
-}
-
-// In dB.
-fn largest_miss(faults: [Fault]) -> F64 {
-  faults.map(fault => scout.miss_of(fault)).max() else panic("an unsafe verdict has a fault")
 }
 
 // Has a proposal judged, and then another each time that the scout is corrected. This ends, since

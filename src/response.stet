@@ -108,7 +108,7 @@ pub fn point_at(bench: Bench, circuit: Circuit, reversed: [Bool], hz: F64) -> Po
 }
 
 // Whether the sound cancels exactly at this frequency, or is too extreme to calculate.
-pub fn is_null(bench: Bench, circuit: Circuit, reversed: [Bool], hz: F64) -> Bool {
+pub fn is_incalculable(bench: Bench, circuit: Circuit, reversed: [Bool], hz: F64) -> Bool {
   proved require bench.acoustic.has(hz)
 
   not point_at(bench, circuit, reversed, hz).sum.is_finite()

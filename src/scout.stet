@@ -22,11 +22,6 @@ pub Score is Ordered
 pub const perfect = Score { miss: 0.0, squares: 0.0 }
 pub const worst = Score { miss: F64.infinity(), squares: F64.infinity() }
 
-// A score that can't be calculated beats nothing.
-fn Score.beats(self, bar: Score) -> Bool {
-  not @miss.is_nan() and @squares.is_finite() and self < bar
-}
-
 // The drivers at one frequency. It has `sounds` only if it counts toward flatness.
 data Probe { hz: F64, loads: List<Complex>, sounds: List<Complex>? = none }
 
@@ -36,12 +31,12 @@ pub type Scout {
   pub readonly layout: read Layout,
   pub readonly has_tolerances: Bool,
   probes: List<Probe>,
-  build_probes: List<Probe>,   // The probes at which builds besides the stated one are tried.
-  culprits: List<Build> = [],  // Such builds that were at fault in an earlier choice.
-  nulls: List<F64> = [],       // Where an earlier choice's sound couldn't be calculated.
-  price: F64? = none,          // See `lenient`.
+  build_probes: List<Probe>,        // The probes at which builds besides the stated one are tried.
+  culprits: List<Build> = [],       // Such builds that were at fault in an earlier choice.
+  incalculable_at: List<F64> = [],  // Where an earlier choice's sound couldn't be calculated.
+  price: F64? = none,               // See `lenient`.
 }
-  claim every hz in @nulls { @bench.flatten.has(hz) }
+  claim every hz in @incalculable_at { @bench.flatten.has(hz) }
 
 // Trying the other builds costs about ten times as much, so it starts with one probe in this many.
 const probes_per_build_probe = 6
@@ -102,13 +97,13 @@ pub fn Scout.learn(edit self, fault: Fault) -> Bool {
 
 // Finds where this choice's sound can't be calculated, and rules out any such choice from now on.
 // Returns false if it already did.
-pub fn Scout.learn_null(edit self, choice: Choice) -> Bool {
+pub fn Scout.learn_incalculable(edit self, choice: Choice) -> Bool {
   circuit = design.circuit_of(@stock, @layout, choice)
   hz = response.scanned_frequencies(@bench)
-      .first_where(scanned => response.is_null(@bench, circuit, choice.reversed, scanned))
+      .first_where(scanned => response.is_incalculable(@bench, circuit, choice.reversed, scanned))
     else return false
-  if @nulls.has(hz) { return false }
-  @nulls.push(hz)
+  if @incalculable_at.has(hz) { return false }
+  @incalculable_at.push(hz)
   true
 }
 
@@ -119,6 +114,12 @@ pub fn Scout.lenient(self, price: F64) -> Scout { Scout { ..self, price } }
 fn Scout.priced(self, score: Score) -> Score {
   price = @price else return score
   Score { miss: 0.0, squares: score.squares + price * score.miss * F64(@probes.size) }
+}
+
+// Whether a score is below the bar once it's priced. One that can't be calculated is below nothing.
+fn Scout.is_below(self, score: Score, bar: Score) -> Bool {
+  priced = @priced(score)
+  not priced.miss.is_nan() and priced.squares.is_finite() and priced < bar
 }
 
 // Returns the choice's score if it's below `bar`.
@@ -133,22 +134,23 @@ pub fn Scout.score_up_to(self, choice: Choice, bar: Score) -> Score {
   var score = perfect
 
   // Most choices lose to a safe one by their ripple, and to an unsafe one by their worst builds.
-  _ = if bar.miss == 0.0 {
-    @add_stated_build(edit score, choice, bar) and @add_other_builds(edit score, choice, bar)
+  if bar.miss == 0.0 {
+    @add_stated_build(edit score, choice, bar)
+    if @is_below(score, bar) { @add_other_builds(edit score, choice, bar) }
   } else {
-    @add_other_builds(edit score, choice, bar) and @add_stated_build(edit score, choice, bar)
+    @add_other_builds(edit score, choice, bar)
+    if @is_below(score, bar) { @add_stated_build(edit score, choice, bar) }
   }
 
-  priced = @priced(score)
-  if priced.beats(worst) { priced } else { worst }
+  if @is_below(score, worst) { @priced(score) } else { worst }
 }
 
-// This and the next return whether the score is still below the bar.
-fn Scout.add_stated_build(self, edit score: Score, choice: Choice, bar: Score) -> Bool {
+// This and the next raise the score, and stop once it reaches the bar.
+fn Scout.add_stated_build(self, edit score: Score, choice: Choice, bar: Score) {
   var circuit = design.circuit_of(@stock, @layout, choice)
-  if @nulls.any(hz => response.is_null(@bench, circuit, choice.reversed, hz)) {
+  if @incalculable_at.any(hz => response.is_incalculable(@bench, circuit, choice.reversed, hz)) {
     score = worst
-    return false
+    return
   }
 
   var deviation = Deviation(@bench.level)
@@ -160,17 +162,15 @@ fn Scout.add_stated_build(self, edit score: Score, choice: Choice, bar: Score) -
       score.squares = deviation.squares
     }
 
-    if not @priced(score).beats(bar) { return false }
+    if not @is_below(score, bar) { return }
   }
-
-  true
 }
 
 // At each probe, this tries the culprits, and the builds that look worst there.
-fn Scout.add_other_builds(self, edit score: Score, choice: Choice, bar: Score) -> Bool {
-  if not @has_tolerances { return true }
+fn Scout.add_other_builds(self, edit score: Score, choice: Choice, bar: Score) {
+  if not @has_tolerances { return }
   kit = Kit(@stock, @layout, choice.picks)
-  if not kit.varies() { return true }
+  if not kit.varies() { return }
 
   var guide = Sensitivity(kit)
   for probe in @build_probes {
@@ -196,10 +196,8 @@ fn Scout.add_other_builds(self, edit score: Score, choice: Choice, bar: Score) -
       score.miss = max(score.miss, span(levels) - most)
     }
 
-    if not @priced(score).beats(bar) { return false }
+    if not @is_below(score, bar) { return }
   }
-
-  true
 }
 
 // Values inside a tolerance can be worse than its ends, so the judge might pass a choice that was

@@ -250,7 +250,7 @@ fn settle(take watcher: Scout, take first: Choice?, propose: fn(Scout) -> Choice
     verdict = design.judge(watcher.bench, watcher.stock, watcher.layout, choice)
     has_learned = match verdict {
       :unsafe(faults) => correct(edit watcher, choice, faults)
-      :incalculable => watcher.learn_null(choice)
+      :incalculable => watcher.learn_incalculable(choice)
       :approved(_) | :out_of_stock => false
     }
 

@@ -5,6 +5,7 @@ import ./bench { Bench, Limit, Subject }
 import ./circuit { Circuit }
 import ./complex { Complex }
 import ./kit { Build, Kit }
+import ./probe { Probe }
 
 pub data Reading { hz: F64, value: F64 }
 
@@ -62,41 +63,39 @@ pub spec fn passes(bench: Bench, kit: Kit, build: Build, limit: Limit) -> Bool {
     and inspect_along(bench, kit.circuit(build), limit, route_of(bench, limit.band)).is_met()
 }
 
-// A checkpoint, with the drivers' admittances there, which are the same for every build.
-data Stop { hz: F64, loads: List<Complex> }
-
-spec fn is_route(route: [Stop], bench: Bench, band: Band) -> Bool {
+// A route has a probe at each of the band's checkpoints.
+spec fn is_route(route: [Probe], bench: Bench, band: Band) -> Bool {
   checkpoints(bench, band) returns _
     and (every hz in checkpoints(bench, band) {
-      any stop in route { identical(stop.hz, hz) }
+      any probe in route { identical(probe.hz, hz) }
     })
-    and every stop in route {
-      band.has(stop.hz)
-        and bench.electrical.has(stop.hz)
-        and bench.loads(stop.hz) returns _
-        and identical(stop.loads, bench.loads(stop.hz))
+    and every probe in route {
+      band.has(probe.hz)
+        and bench.electrical.has(probe.hz)
+        and bench.loads(probe.hz) returns _
+        and identical(probe.loads, bench.loads(probe.hz))
     }
 }
 
-fn route_of(bench: Bench, band: Band) -> List<Stop> {
+fn route_of(bench: Bench, band: Band) -> List<Probe> {
   proved require bench.electrical.covers(band)
   claim is_route(result, bench, band)
 
-  checkpoints(bench, band).map(hz => Stop { hz, loads: bench.loads(hz) })
+  checkpoints(bench, band).map(hz => Probe(bench, hz))
 }
 
 // Looks for the lowest value in the limit's band: at each checkpoint, and then between them, since
 // a sharp resonance can be far deeper than the checkpoints beside it.
-fn inspect_along(bench: Bench, circuit: Circuit, limit: Limit, route: [Stop]) -> Finding {
+fn inspect_along(bench: Bench, circuit: Circuit, limit: Limit, route: [Probe]) -> Finding {
   proved require bench.electrical.covers(limit.band)
   proved require is_route(route, bench, limit.band)
 
   claim identical(result.limit, limit) and limit.band.has(result.lowest.hz)
   claim if result.is_met() { meets(bench, circuit, limit) }
 
-  readings = route.map(stop => Reading {
-    hz: stop.hz,
-    value: measure_with(circuit, limit.subject, stop.hz, stop.loads),
+  readings = route.map(probe => Reading {
+    hz: probe.hz,
+    value: measure_with(circuit, limit.subject, probe.hz, probe.loads),
   })
 
   var lowest = readings[lowest_of(readings)]

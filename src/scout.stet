@@ -3,11 +3,11 @@
 import random
 import ./bench { Bench }
 import ./circuit { Circuit }
-import ./complex { Complex }
 import ./design { Choice }
 import ./fault { Fault }
 import ./kit { Build, Kit, is_corner }
 import ./layout { Layout }
+import ./probe { Probe, ripple_probes }
 import ./response { Deviation }
 import ./safety
 import ./sensitivity { Sensitivity }
@@ -21,9 +21,6 @@ pub Score is Ordered
 
 pub const perfect = Score { miss: 0.0, squares: 0.0 }
 pub const worst = Score { miss: F64.infinity(), squares: F64.infinity() }
-
-// The drivers at one frequency. It has `sounds` only if it counts toward flatness.
-data Probe { hz: F64, loads: List<Complex>, sounds: List<Complex>? = none }
 
 pub type Scout {
   pub readonly bench: read Bench,
@@ -46,10 +43,9 @@ pub fn Scout.new(bench: Bench, stock: [Item], layout: Layout) -> Scout {
     and identical(result.stock, stock)
     and identical(result.layout, layout)
 
-  var probes = response.judged_frequencies(bench)
-    .map(hz => Probe { hz, loads: bench.loads(hz), sounds: bench.sounds(hz) })
+  var probes = ripple_probes(bench)
   for hz in bench.electrical.sweep(6.0) {
-    if not bench.flatten.has(hz) { probes.push(Probe { hz, loads: bench.loads(hz) }) }
+    if not bench.flatten.has(hz) { probes.push(Probe(bench, hz)) }
   }
 
   var build_probes = probes.chunks(probes_per_build_probe).map(chunk => chunk[0])
@@ -75,7 +71,7 @@ fn Scout.watch(edit self, hz: F64) -> Bool {
   if @probes.first_where(probe => probe.hz == hz) is some(known) {
     @build_probes.insert(0, known)
   } else {
-    added = Probe { hz, loads: @bench.loads(hz) }
+    added = Probe(@bench, hz)
     @probes.insert(0, added)
     @build_probes.insert(0, added)
   }

@@ -1,8 +1,8 @@
 // How far the sound of a choice's builds can stray, from flat and from each other.
 import parallel
 import ./bench { Bench }
-import ./complex { Complex }
 import ./kit { Build, Kit }
+import ./probe { Probe, ripple_probes }
 import ./response { Deviation }
 import ./safety { rounding_error }
 
@@ -17,7 +17,7 @@ pub fn difference(bench: Bench, kit: Kit, builds: [Build], reversed: [Bool]) -> 
   claim bench.flatten.has(result.widest.hz)
   claim are_within(bench, kit, builds, reversed, result.widest.decibels)
 
-  gaps = parallel.map(tones(bench), tone => gap_at(tone, kit, builds, reversed))
+  gaps = parallel.map(ripple_probes(bench), probe => gap_at(probe, kit, builds, reversed))
   widest = gaps[highest_of(gaps.map(gap => gap.decibels))]
 
   // Gaps that tie on paper, such as those that a resistor makes, can differ by rounding.
@@ -34,12 +34,13 @@ pub spec fn are_within(
   decibels: F64,
 ) -> Bool {
   opaque
-  tones(bench) returns _
-    and every tone in tones(bench) { are_within_at(tone, kit, builds, reversed, decibels) }
+  ripple_probes(bench) returns _ and every probe in ripple_probes(bench) {
+    are_within_at(probe, kit, builds, reversed, decibels)
+  }
 }
 
 spec fn are_within_at(
-  tone: Tone,
+  probe: Probe,
   kit: Kit,
   builds: [Build],
   reversed: [Bool],
@@ -47,24 +48,24 @@ spec fn are_within_at(
 ) -> Bool {
   every one in builds {
     every other in builds {
-      level_at(tone, kit, one, reversed) returns _
-        and level_at(tone, kit, other, reversed) returns _
-        and not (level_at(tone, kit, one, reversed) - level_at(tone, kit, other, reversed)
+      level_at(probe, kit, one, reversed) returns _
+        and level_at(probe, kit, other, reversed) returns _
+        and not (level_at(probe, kit, one, reversed) - level_at(probe, kit, other, reversed)
           > decibels)
     }
   }
 }
 
-fn gap_at(tone: Tone, kit: Kit, builds: [Build], reversed: [Bool]) -> Gap {
-  claim identical(result.hz, tone.hz)
-    and are_within_at(tone, kit, builds, reversed, result.decibels)
+fn gap_at(probe: Probe, kit: Kit, builds: [Build], reversed: [Bool]) -> Gap {
+  claim identical(result.hz, probe.hz)
+    and are_within_at(probe, kit, builds, reversed, result.decibels)
 
-  levels = builds.map(build => level_at(tone, kit, build, reversed))
+  levels = builds.map(build => level_at(probe, kit, build, reversed))
   loudest = highest_of(levels)
   quietest = highest_of(levels.map(level => -level))
   proof span_is_widest(levels, levels[quietest], levels[loudest])
   Gap {
-    hz: tone.hz,
+    hz: probe.hz,
     decibels: levels[loudest] - levels[quietest],
     loudest: builds[loudest],
     quietest: builds[quietest],
@@ -82,28 +83,21 @@ proof fn span_is_widest(levels: [F64], low: F64, high: F64) {
 
 // Each build's ripple is about the bench's level, or else about that build's own mean.
 pub fn worst_ripple(bench: Bench, kit: Kit, builds: [Build], reversed: [Bool]) -> F64 {
-  judged = tones(bench)
+  judged = ripple_probes(bench)
   ripples = parallel.map(builds, build => {
     var deviation = Deviation(bench.level)
-    for tone in judged { deviation.add(level_at(tone, kit, build, reversed)) }
+    for probe in judged { deviation.add(level_at(probe, kit, build, reversed)) }
     deviation.ripple()
   })
 
   ripples[highest_of(ripples)]
 }
 
-// The drivers at a frequency where ripple is judged, which are the same for every build.
-data Tone { hz: F64, loads: List<Complex>, sounds: List<Complex> }
-
-fn tones(bench: Bench) -> List<Tone> {
-  response.judged_frequencies(bench)
-    .map(hz => Tone { hz, loads: bench.loads(hz), sounds: bench.sounds(hz) })
-}
-
-fn level_at(tone: Tone, kit: Kit, build: Build, reversed: [Bool]) -> F64 {
+fn level_at(probe: Probe, kit: Kit, build: Build, reversed: [Bool]) -> F64 {
   var circuit = kit.circuit(build)
-  circuit.solve(tone.hz, tone.loads)
-  response.summed_level(circuit, tone.sounds, reversed)
+  circuit.solve(probe.hz, probe.loads)
+  sounds = probe.sounds else panic("ripple is judged at this probe")
+  response.summed_level(circuit, sounds, reversed)
 }
 
 // NaN counts as the highest of all, so that it can't be passed over.

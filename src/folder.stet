@@ -7,7 +7,7 @@ import ./layout { Layout }
 import ./mistake { Mistake }
 import ./stock { Item }
 
-pub data Inputs { job: Job, bench: Bench, stock: List<Item>, has_tolerances: Bool }
+pub data Inputs { job: Job, bench: Bench, stock: List<Item>, has_tolerance_column: Bool }
 
 // The message names the file.
 pub data BadInput { message: Text }
@@ -34,7 +34,7 @@ pub fn load(folder: Path) -> Inputs {
       name == stock_file
         and stock.parse(text) returns listed
         and identical(result.stock, listed.items)
-        and result.has_tolerances == listed.has_tolerances
+        and result.has_tolerance_column == listed.has_tolerance_column
     }
   }
 
@@ -62,7 +62,7 @@ pub fn load(folder: Path) -> Inputs {
   parsed = Job.parse(job_text) catch e { fail locate(job_file, e) }
   stock_text = read_file(folder, stock_file)
   listed = stock.parse(stock_text) catch e { fail locate(stock_file, e) }
-  check_tolerances(parsed, listed.has_tolerances) catch e { fail locate(job_file, e) }
+  check_tolerances(parsed, listed.has_tolerance_column) catch e { fail locate(job_file, e) }
   for layout in parsed.layouts {
     check_pins(layout, listed.items) catch e { fail locate(job_file, e) }
   }
@@ -78,18 +78,18 @@ pub fn load(folder: Path) -> Inputs {
     job: parsed,
     bench: measured,
     stock: listed.items,
-    has_tolerances: listed.has_tolerances,
+    has_tolerance_column: listed.has_tolerance_column,
   }
 }
 
 // What a job may ask depends on whether the stock list has tolerances.
-fn check_tolerances(job: Job, has_tolerances: Bool) {
-  if job.max_gap is not none and not has_tolerances {
+fn check_tolerances(job: Job, has_tolerance_column: Bool) {
+  if job.max_gap is not none and not has_tolerance_column {
     fail Mistake { message: "`match` needs a tolerance column in {stock_file}" }
   }
 
   for layout in job.layouts {
-    if has_tolerances and layout.parts.size > max_parts_with_tolerances {
+    if has_tolerance_column and layout.parts.size > max_parts_with_tolerances {
       fail Mistake {
         message: "{layout.name} has {layout.parts.size} parts, and a layout can have at most "
           + "{max_parts_with_tolerances} when {stock_file} has a tolerance column",

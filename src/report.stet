@@ -19,7 +19,7 @@ pub fn text(inputs: Inputs, ranking: [Entry]) -> Text {
     sections.push(shopping_list(inputs.stock, best))
     sections.push(wiring(inputs, best))
     sections.push(results(inputs.bench, best))
-    if inputs.has_tolerances { sections.push(worst_builds(inputs.bench, best)) }
+    if inputs.has_tolerance_column { sections.push(worst_builds(inputs.bench, best)) }
     sections.append(response_curves(inputs, best))
   }
 

@@ -11,7 +11,7 @@ import ./probe { Probe, ripple_probes }
 import ./response { Deviation }
 import ./safety
 import ./sensitivity { Sensitivity }
-import ./stock { Item }
+import ./stock { Item, have_tolerances }
 
 // Lower is better, and any safe choice beats any unsafe one. `miss` is the most dB by which a
 // limit is missed, and `squares` is the sum of the sound's squared deviations.
@@ -26,7 +26,7 @@ pub type Scout {
   pub readonly bench: read Bench,
   pub readonly stock: [Item],
   pub readonly layout: read Layout,
-  pub readonly has_tolerances: Bool,
+  pub readonly has_tolerances: Bool,  // `have_tolerances(stock)`, kept since every score asks.
   probes: List<Probe>,
   build_probes: List<Probe>,        // The probes at which builds besides the stated one are tried.
   culprits: List<Build> = [],       // Such builds that were at fault in an earlier choice.
@@ -55,7 +55,7 @@ pub fn Scout.new(bench: Bench, stock: [Item], layout: Layout) -> Scout {
   rng.shuffle(edit probes)
   rng.shuffle(edit build_probes)
 
-  has_tolerances = stock.any(item => item.tolerance is not none)
+  has_tolerances = have_tolerances(stock)
   var scout = Scout { bench, stock, layout, has_tolerances, probes, build_probes }
   for limit in bench.limits { _ = scout.watch(limit.band.high) }
   _ = scout.watch(bench.flatten.high)

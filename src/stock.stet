@@ -15,8 +15,11 @@ pub data Item {
   tolerance: Tolerance? = none,
 }
 
-// `has_tolerances` says whether the list has that column, even if it has no rows.
-pub data Stock { items: List<Item>, has_tolerances: Bool }
+// A list with no rows may still have the column, which decides what a job may ask and is told.
+pub data Stock { items: List<Item>, has_tolerance_column: Bool }
+
+// Whether any item has a tolerance, even of 0%. They all do if the list has that column.
+pub fn have_tolerances(items: [Item]) -> Bool { items.any(item => item.tolerance is not none) }
 
 data Row { id: Text, value: Text, resistance: F64?, count: Int }
 
@@ -64,7 +67,7 @@ fn read_rows(text: Str) -> Stock {
     items.push(item_of(row, reader.get(tolerance_column), reader.line))
   }
 
-  Stock { items, has_tolerances: reader.names.has(tolerance_column) }
+  Stock { items, has_tolerance_column: reader.names.has(tolerance_column) }
 }
 
 fn column_name(title: Str) -> Text { title.trim().lower_ascii() }

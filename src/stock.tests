@@ -64,7 +64,7 @@ test "a tolerance is kept as it's written" {
 }
 
 test "the column counts even if there are no rows" {
-  expect parse(tolerance_header).has_tolerances and not parse(header).has_tolerances
+  expect parse(tolerance_header).has_tolerance_column and not parse(header).has_tolerance_column
 }
 
 test "with the column, every row needs a tolerance, even if none of it is in stock" {
@@ -106,7 +106,7 @@ test "tolerances are read or refused, however their column is titled" (
   } else if extras.find_where(title => title is :about_tolerance(_, _)) is some(first) {
     expect refusal(text).starts_with("1: rename the column `{titles[first].trim()}`")
   } else {
-    expect not parse(text).has_tolerances
+    expect not parse(text).has_tolerance_column
   }
 }
 

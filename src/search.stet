@@ -15,9 +15,13 @@ import ./survey { Survey }
 // A layout is tried in full if it has no more than `choices`. Otherwise it gets `runs` searches.
 pub data Budget { choices: Int, runs: Int } where runs >= 1
 
-// At an effort of 1, either way takes a second or two for a two-way layout.
+// This limits the choices and runs, and not the time, which also grows with the builds to judge.
 pub fn Budget.for_effort(effort: Int) -> Budget {
   Budget { choices: 1_000_000 * effort, runs: 16 * effort }
+}
+
+fn Budget.covers(self, shelf: Shelf) -> Bool {
+  shelf.choice_count() is some(count) and count <= @choices
 }
 
 pub type Method = exhaustive | heuristic
@@ -100,7 +104,7 @@ fn best_design(
 
   shelf = Shelf(stock, layout) catch shortage { return :short(shortage) }
   fresh = Scout(bench, stock, layout)
-  if has_at_most(shelf, budget.choices) {
+  if budget.covers(shelf) {
     var all = Survey(shelf)
     verdict = settle(fresh, all.best(fresh), watcher => all.best(watcher))
     return :judged(verdict, :exhaustive)
@@ -212,12 +216,6 @@ fn outdoes(verdict: Verdict, hope: Standing) -> Bool {
   }
 
   standing(verdict) <= hope
-}
-
-fn has_at_most(shelf: Shelf, choices: Int) -> Bool {
-  var count = 1
-  for size in shelf.dial_sizes() { count = count.checked_mul(size) else return false }
-  count <= choices
 }
 
 // Lower is better.

@@ -158,7 +158,8 @@ test "of two rejected runs, the one whose largest miss is smaller stands better"
 test "a layout with more choices than an Int can count isn't tried in full" {
   parts = List.filled_by(64, index => "resistor R{index} amp ground").join(";")
   stock = stock_of("L,1 mH,0.1,2; C,5 uF,,2; R,8 ohm,,200; S,9 ohm,,200")
-  expect not has_at_most(Shelf(stock, layout_of("{first_order}; {parts}")), Int.max_value())
+  boundless = Budget { choices: Int.max_value(), runs: 1 }
+  expect not boundless.covers(Shelf(stock, layout_of("{first_order}; {parts}")))
 }
 
 test "the flattest choice gives way when one build is unsafe at one narrow spot" {
@@ -193,7 +194,8 @@ test "a lead that the judge refuses is searched again, and doesn't hide a safe o
 test "a pinned part counts as one option toward the choices that are tried in full" {
   layout = layout_of(second_order.replace("amp w", "amp w use L2"))
   shelf = Shelf(graded_stock(2), layout)
-  expect has_at_most(shelf, 7 * 7 * 7 * 2) and not has_at_most(shelf, 7 * 7 * 7 * 2 - 1)
+  expect Budget { choices: 7 * 7 * 7 * 2, runs: 1 }.covers(shelf)
+  expect not Budget { choices: 7 * 7 * 7 * 2 - 1, runs: 1 }.covers(shelf)
 }
 
 const side_by_side = "capacitor C1 amp t; connect woofer t ground; connect tweeter t ground"

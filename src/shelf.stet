@@ -77,6 +77,13 @@ pub fn Shelf.dial_sizes(self) -> List<Size> {
   @options.map(items => items.size) + List.filled(@drivers - 1, 2)
 }
 
+// How many ways the dials can be set, or none if that's more than an Int can count.
+pub fn Shelf.choice_count(self) -> Int? {
+  var count = 1
+  for size in @dial_sizes() { count = try count.checked_mul(size) }
+  count
+}
+
 // Returns none if these positions use more of an item than there is.
 pub fn Shelf.choice_at(self, dials: [Size]) -> Choice? {
   // The first driver keeps its normal polarity.

@@ -13,8 +13,7 @@ pub type Survey { shelf: read Shelf, choices: Int, batch_size: Int, floors: List
 
 // A batch is one choice, unless that would take more than `max_floors`, which limits the memory.
 pub fn Survey.new(shelf: Shelf, max_floors: Int = 1_000_000) -> Survey {
-  var choices = 1
-  for size in shelf.dial_sizes() { choices *= size }
+  choices = shelf.choice_count() else panic("only a layout within the budget is surveyed")
   batch_size = choices.ceil_div(max_floors)
   floors = List.filled(choices.ceil_div(batch_size), scout.perfect)
   Survey { shelf, choices, batch_size, floors }

@@ -9,6 +9,7 @@ import ./layout { Layout }
 import ./response
 import ./scout { Scout }
 import ./shelf { Shelf, Shortage }
+import ./standing { Standing }
 import ./stock { Item }
 import ./survey { Survey }
 
@@ -125,7 +126,7 @@ spec fn Lead.is_for(self, fresh: Scout) -> Bool {
     and identical(@watcher.stock, fresh.stock)
     and identical(@watcher.layout, fresh.layout)
     and design.fits(fresh.stock, fresh.layout, @choice)
-    and if approved_ripple(fresh, @choice) is some(ripple) { @hope.0 == 0 and @hope.1 <= ripple }
+    and if approved_ripple(fresh, @choice) is some(ripple) { @hope <= Standing.approved(ripple) }
 }
 
 // With tolerances, a scout may need a dozen corrections, and starting again after each takes
@@ -141,11 +142,11 @@ fn search_once(take watcher: Scout, shelf: Shelf, seed: Int) -> Lead? {
     faults = design.spot_check(bench, stock, layout, choice, watcher.suspects(choice))
     if faults.is_empty() {
       flatness = response.flatness(bench, design.circuit_of(stock, layout, choice), choice.reversed)
-      return Lead { watcher, seed, choice, hope: (0, flatness.ripple) }
+      return Lead { watcher, seed, choice, hope: Standing.approved(flatness.ripple) }
     }
 
     if not correct(edit watcher, choice, faults) {
-      return Lead { watcher, seed, choice, hope: standing(:unsafe(faults)) }
+      return Lead { watcher, seed, choice, hope: Standing.unsafe(largest_miss(faults)) }
     }
 
     corrections += 1
@@ -190,7 +191,7 @@ fn follow_leads(fresh: Scout, shelf: Shelf, leads: [Lead]) -> Verdict {
     )
   }
 
-  verdicts.min_by(standing) else :incalculable
+  verdicts.min_by(verdict => Standing(verdict)) else :incalculable
 }
 
 // If the judge approves the choice, the verdict has a design too, with no more ripple.
@@ -212,21 +213,10 @@ spec fn approved_ripple(fresh: Scout, choice: Choice) -> F64? {
 
 fn outdoes(verdict: Verdict, hope: Standing) -> Bool {
   if verdict is :unsafe(faults) {
-    return (1, largest_miss(faults) - scout.negligible_decibels) <= hope
+    return Standing.unsafe(largest_miss(faults) - scout.negligible_decibels) <= hope
   }
 
-  standing(verdict) <= hope
-}
-
-// Lower is better.
-type Standing = (Int, F64)
-
-fn standing(verdict: Verdict) -> Standing {
-  match verdict {
-    :approved(found) => (0, found.flatness.ripple)
-    :unsafe(faults) => (1, largest_miss(faults))
-    :incalculable | :out_of_stock => (2, 0.0)
-  }
+  Standing(verdict) <= hope
 }
 
 // Has a proposal judged, and then another each time that the scout is corrected. This ends, since

@@ -1,6 +1,5 @@
 import ./every_choice { expect_best, expect_flattest, judge_every_choice }
 import ./job { Job }
-import ./safety { Finding, Reading }
 import ./samples {
   Count, Step, bench_of, driver_of, first_order, layout_of, second_order, stock_of,
   stock_with_tolerances, woofer_with_narrow_dip,
@@ -141,20 +140,6 @@ test "layouts are ranked by ripple and then in the job's order, with the rejecte
     and peaked.flatness.worst > tilted.flatness.worst
 }
 
-test "of two rejected runs, the one whose largest miss is smaller stands better" {
-  bench = bench_of(settings)
-  faults = [(2.0, 11.0), (3.9, 5.0)].map(
-    ((ohms, cut)) => [
-      Finding { limit: bench.limits[0], lowest: Reading { hz: 100.0, value: ohms } },
-      Finding { limit: bench.limits[1], lowest: Reading { hz: 100.0, value: cut } },
-    ].map(finding => Fault.breach(finding, []))
-  )
-
-  // The first misses by 6 dB and 1 dB, and the second by 0.2 dB and 7 dB.
-  expect standing(:unsafe(faults[0])) < standing(:unsafe(faults[1]))
-  expect standing(:unsafe(faults[1])) < standing(:incalculable)
-}
-
 test "a layout with more choices than an Int can count isn't tried in full" {
   parts = List.filled_by(64, index => "resistor R{index} amp ground").join(";")
   stock = stock_of("L,1 mH,0.1,2; C,5 uF,,2; R,8 ohm,,200; S,9 ohm,,200")
@@ -184,7 +169,7 @@ test "a lead that the judge refuses is searched again, and doesn't hide a safe o
     watcher: Scout(bench, stock, layout),
     seed: 0,
     choice: Choice { picks: [pad, 0, 1], reversed: [false, false] },
-    hope: (0, 0.0),
+    hope: Standing.approved(0.0),
   })
 
   expect follow_leads(Scout(bench, stock, layout), Shelf(stock, layout), leads) is :approved(found)

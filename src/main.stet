@@ -7,6 +7,7 @@ import io
 import system
 import ./folder
 import ./harm
+import ./ranking { is_flattest_first, rank_layouts }
 import ./report
 import ./search
 
@@ -55,7 +56,7 @@ claim before report.text(inputs, ranking) {
     and (every layout in inputs.job.layouts {
       any entry in ranking { entry.name == layout.name }
     })
-    and search.is_flattest_first(ranking)
+    and is_flattest_first(ranking)
 }
 
 // The search was given the effort that was asked for.
@@ -63,7 +64,7 @@ claim before report.text(inputs, ranking) {
   any cli.read<Options>(_, _, _, _, _) returned options {
     identical(
       ranking,
-      search.rank_layouts(
+      rank_layouts(
         inputs.bench,
         inputs.stock,
         inputs.job.layouts,
@@ -85,7 +86,7 @@ fn main() -> u8 {
 
   options = cli.read<Options>("crossover") catch e { return cli.report(e) }
   inputs = folder.load(options.folder.path()) catch e { return complain(2, e.message) }
-  ranking = search.rank_layouts(
+  ranking = rank_layouts(
     inputs.bench,
     inputs.stock,
     inputs.job.layouts,

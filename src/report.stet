@@ -6,8 +6,9 @@ import ./curves
 import ./design { Design, Verdict }
 import ./fault { Fault }
 import ./folder { Inputs }
+import ./ranking { Entry }
 import ./safety { Finding }
-import ./search { Entry, Outcome }
+import ./search { Outcome }
 import ./shelf { Shortage }
 import ./spread { Difference }
 import ./stock { Item }

@@ -1,4 +1,5 @@
 import ./design { Choice }
+import ./ranking { rank_layouts }
 import ./samples { bench_of, first_order, layout_of, second_order, stock_of, stock_with_tolerances }
 import ./search { Budget }
 
@@ -13,8 +14,7 @@ test "a layout is only said to be tried in full if the budget covers every choic
     ("50 ohm", "rejected ({method}). The closest to safe:"),
   )
   bench = bench_of(settings.replace("4 ohm", amplifier))
-  ranking =
-    search.rank_layouts(bench, stock, [layout_of(second_order)], Budget { choices, runs: 2 })
+  ranking = rank_layouts(bench, stock, [layout_of(second_order)], Budget { choices, runs: 2 })
   expect layouts(bench, ranking).lines()[1] == "  trial  {line}"
 }
 
@@ -27,8 +27,7 @@ test "a layout that can't be calculated says how it was searched too" {
 test "a search that can calculate nothing is rejected, and prints no figure" {
   bench = bench_of(settings)
   stock = stock_of("L,1 mH,0.1,2; C,1{"0".repeat(300)} uF,,2")
-  ranking =
-    search.rank_layouts(bench, stock, [layout_of(first_order)], Budget { choices: 0, runs: 2 })
+  ranking = rank_layouts(bench, stock, [layout_of(first_order)], Budget { choices: 0, runs: 2 })
   expect summary(bench, ranking[0].outcome) == [
     "rejected (searched, not every choice tried). The closest to safe:",
     "  the circuit is too extreme to calculate at 20 Hz",

@@ -4,7 +4,7 @@
 // evolution suits those, since it steps by the differences between designs that are already good.
 import random { Rng }
 import ./design { Choice }
-import ./scout { Score, Scout }
+import ./scout { Score, Scout, worst_score }
 import ./shelf { Shelf }
 
 // Each gene is between 0 and 1, and says how far round its dial is.
@@ -16,24 +16,24 @@ const share_of_genes_changed = 0.9
 const prices: List<F64?> = [none, 0.5, 2.0, 8.0]
 
 // Returns the best choice of one run. The same seed always gives the same answer.
-pub fn propose(watcher: Scout, shelf: Shelf, seed: Int) -> Choice? {
-  shelf.choice_at(polish(watcher, shelf, explore(watcher, shelf, seed)))
+pub fn propose(scout: Scout, shelf: Shelf, seed: Int) -> Choice? {
+  shelf.choice_at(polish(scout, shelf, explore(scout, shelf, seed)))
 }
 
 // Far quicker than a run, for a choice that the scout has learned more about.
-pub fn touch_up(watcher: Scout, shelf: Shelf, choice: Choice) -> Choice? {
-  shelf.choice_at(polish(watcher, shelf, shelf.dials_for(choice)))
+pub fn touch_up(scout: Scout, shelf: Shelf, choice: Choice) -> Choice? {
+  shelf.choice_at(polish(scout, shelf, shelf.dials_for(choice)))
 }
 
-fn explore(watcher: Scout, shelf: Shelf, seed: Int) -> List<Size> {
+fn explore(scout: Scout, shelf: Shelf, seed: Int) -> List<Size> {
   var rng = random.new(seed)
   dial_count = shelf.dial_sizes().size
   var members = List.filled_by(members_per_dial * dial_count, _ => Member {
     genes: List.filled_by(dial_count, _ => rng.float()),
-    score: scout.worst,
+    score: worst_score,
   })
 
-  scouts = stages(watcher, seed)
+  scouts = stages(scout, seed)
   for stage in scouts {
     improve(edit members, stage, shelf, generations_per_dial * dial_count / scouts.size, edit rng)
   }
@@ -45,24 +45,24 @@ fn explore(watcher: Scout, shelf: Shelf, seed: Int) -> List<Size> {
 // Returns the scouts that guide a run, in turn. The easiest way to meet a tight `match` is to
 // muffle a driver, and a run that puts the limits first seldom finds its way from there to a flat
 // sound. So with tolerances, most runs begin leniently. No one price suits every job.
-fn stages(watcher: Scout, seed: Int) -> List<Scout> {
-  if watcher.has_tolerances and prices[seed % prices.size] is some(price) {
-    [watcher.lenient(price), watcher]
+fn stages(scout: Scout, seed: Int) -> List<Scout> {
+  if scout.has_tolerances and prices[seed % prices.size] is some(price) {
+    [scout.lenient(price), scout]
   } else {
-    [watcher]
+    [scout]
   }
 }
 
-fn improve(edit members: [Member], watcher: Scout, shelf: Shelf, generations: Int, edit rng: Rng) {
+fn improve(edit members: [Member], scout: Scout, shelf: Shelf, generations: Int, edit rng: Rng) {
   for edit member in members {
     member.score =
-      score_dials(watcher, shelf, dials_of(shelf, member.genes), scout.worst) else scout.worst
+      score_dials(scout, shelf, dials_of(shelf, member.genes), worst_score) else worst_score
   }
 
   for _ in 0..generations {
     for index in 0..members.size {
       genes = breed(members, members[index].genes, edit rng)
-      if score_dials(watcher, shelf, dials_of(shelf, genes), members[index].score) is some(score) {
+      if score_dials(scout, shelf, dials_of(shelf, genes), members[index].score) is some(score) {
         members[index] = Member { genes, score }
       }
     }
@@ -92,20 +92,18 @@ fn dials_of(shelf: Shelf, genes: [F64]) -> List<Size> {
   )
 }
 
-fn score_dials(watcher: Scout, shelf: Shelf, dials: [Size], bar: Score) -> Score? {
-  watcher.score_below(try shelf.choice_at(dials), bar)
+fn score_dials(scout: Scout, shelf: Shelf, dials: [Size], bar: Score) -> Score? {
+  scout.score_below(try shelf.choice_at(dials), bar)
 }
 
 // Takes the best small change, again and again, until none helps.
-fn polish(watcher: Scout, shelf: Shelf, take dials: List<Size>) -> List<Size> {
+fn polish(scout: Scout, shelf: Shelf, take dials: List<Size>) -> List<Size> {
   var best = dials
-  var bar = score_dials(watcher, shelf, best, scout.worst) else scout.worst
+  var bar = score_dials(scout, shelf, best, worst_score) else worst_score
   loop {
     before = bar
     for neighbor in neighbors(best, shelf.dial_sizes()) {
-      if score_dials(watcher, shelf, neighbor, bar) is some(score) {
-        (best, bar) = (neighbor, score)
-      }
+      if score_dials(scout, shelf, neighbor, bar) is some(score) { (best, bar) = (neighbor, score) }
     }
 
     if bar == before { return best }

@@ -8,13 +8,13 @@ test "no small change improves a polished choice" (start: [Position; 4]) {
   rows = List.filled_by(7, i => "L{i},{(i + 1) * 320} uH,0.1,4; C{i},{F64(i + 1) * 1.25} uF,,4")
   stock = stock_of(rows.join(";"))
   layout = layout_of(second_order)
-  (watcher, shelf) = (Scout(bench, stock, layout), Shelf(stock, layout))
+  (scout, shelf) = (Scout(bench, stock, layout), Shelf(stock, layout))
 
-  dials = polish(watcher, shelf, start.map(position => Size(position)) + [0])
-  score = score_dials(watcher, shelf, dials, scout.worst) else panic("it can be calculated")
+  dials = polish(scout, shelf, start.map(position => Size(position)) + [0])
+  score = score_dials(scout, shelf, dials, worst_score) else panic("it can be calculated")
   for dial, size in shelf.dial_sizes() {
     for position in 0..size {
-      expect score_dials(watcher, shelf, with_dial(dials, dial, position), score) is none
+      expect score_dials(scout, shelf, with_dial(dials, dial, position), score) is none
     }
   }
 }

@@ -10,7 +10,7 @@ test "a lead that the judge refuses is searched again, and doesn't hide a safe o
     "L,0.64 mH,0.01,2,5%; C,10 uF,,2,5%; least,2.1 ohm,,2,10%; more,3 ohm,,2,10%; most,4 ohm,,2,0%"
   )
   leads = each([2].list(), [4, 2, 2].list(), [4, 3].list()).map(pad => Lead {
-    watcher: Scout(bench, stock, layout),
+    scout: Scout(bench, stock, layout),
     seed: 0,
     choice: Choice { picks: [pad, 0, 1], reversed: [false, false] },
     hope: Standing.approved(0.0),

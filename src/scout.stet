@@ -19,8 +19,8 @@ pub data Score { miss: F64, squares: F64 }
 
 pub Score is Ordered
 
-pub const perfect = Score { miss: 0.0, squares: 0.0 }
-pub const worst = Score { miss: F64.infinity(), squares: F64.infinity() }
+pub const perfect_score = Score { miss: 0.0, squares: 0.0 }
+pub const worst_score = Score { miss: F64.infinity(), squares: F64.infinity() }
 
 pub type Scout {
   pub readonly bench: read Bench,
@@ -127,7 +127,7 @@ pub fn Scout.score_below(self, choice: Choice, bar: Score) -> Score? {
 // Both parts of a score only grow from probe to probe, so this stops as soon as it reaches the bar,
 // and returns the score so far. One that can't be calculated is the worst.
 pub fn Scout.score_up_to(self, choice: Choice, bar: Score) -> Score {
-  var score = perfect
+  var score = perfect_score
 
   // Most choices lose to a safe one by their ripple, and to an unsafe one by their worst builds.
   if bar.miss == 0.0 {
@@ -138,14 +138,14 @@ pub fn Scout.score_up_to(self, choice: Choice, bar: Score) -> Score {
     if @is_below(score, bar) { @add_stated_build(edit score, choice, bar) }
   }
 
-  if @is_below(score, worst) { @priced(score) } else { worst }
+  if @is_below(score, worst_score) { @priced(score) } else { worst_score }
 }
 
 // This and the next raise the score, and stop once it reaches the bar.
 fn Scout.add_stated_build(self, edit score: Score, choice: Choice, bar: Score) {
   var circuit = design.circuit_of(@stock, @layout, choice)
   if @incalculable_at.any(hz => response.is_incalculable(@bench, circuit, choice.reversed, hz)) {
-    score = worst
+    score = worst_score
     return
   }
 
@@ -245,6 +245,6 @@ pub const negligible_decibels = 0.01
 
 // Whether the scout takes a choice for safer than it is, given that it misses a limit by `miss` dB.
 pub fn Scout.is_misled(self, choice: Choice, miss: F64) -> Bool {
-  score = @score_below(choice, worst) else return false
+  score = @score_below(choice, worst_score) else return false
   score.miss == 0.0 or miss.is_nan() or miss > score.miss + negligible_decibels
 }

@@ -20,15 +20,15 @@ test "a score is the judge's ripple, and stopping early doesn't change it" (
   choice = Choice { picks: [0, 1, 2, 0], reversed: [false, is_reversed] }
   :approved(found) = design.judge(bench, stock, layout, choice) else panic("the limits are lax")
 
-  watcher = Scout(bench, stock, layout)
-  score = watcher.score_below(choice, worst) else panic("it can be calculated")
+  scout = Scout(bench, stock, layout)
+  score = scout.score_below(choice, worst_score) else panic("it can be calculated")
   ripple = (score.squares / F64(response.judged_frequencies(bench).size)).sqrt()
   expect score.miss == 0.0 and ripple.is_near(found.flatness.ripple, 1e-9)
-  expect watcher.score_below(choice, Score { ..score, squares: score.squares * 1.000001 }) == score
-  expect watcher.score_below(choice, score) is none
+  expect scout.score_below(choice, Score { ..score, squares: score.squares * 1.000001 }) == score
+  expect scout.score_below(choice, score) is none
 
   bar = Score { ..score, squares: score.squares / 2.0 }
-  expect bar <= watcher.score_up_to(choice, bar) <= score
+  expect bar <= scout.score_up_to(choice, bar) <= score
 }
 
 test "a new scout guesses the builds that are at fault, whichever kind of bar it has" {
@@ -43,11 +43,11 @@ test "a new scout guesses the builds that are at fault, whichever kind of bar it
   choice = Choice { picks: [0, 1, 1, 0], reversed: [false, true] }
   :unsafe([fault]) = design.judge(bench, stock, layout, choice) else panic("it has one fault")
 
-  watcher = Scout(bench, stock, layout)
-  score = watcher.score_below(choice, worst) else panic("it can be calculated")
+  scout = Scout(bench, stock, layout)
+  score = scout.score_below(choice, worst_score) else panic("it can be calculated")
   expect fault.miss() - 0.05 < score.miss <= fault.miss()
-  expect watcher.score_below(choice, Score { ..worst, miss: 0.0 }) is none
-  expect watcher.score_below(choice, Score { ..worst, miss: score.miss }) == score
+  expect scout.score_below(choice, Score { ..worst_score, miss: 0.0 }) is none
+  expect scout.score_below(choice, Score { ..worst_score, miss: score.miss }) == score
 }
 
 test "a lenient scout prefers a flat near miss to a muffled choice that passes" {
@@ -62,9 +62,9 @@ test "a lenient scout prefers a flat near miss to a muffled choice that passes" 
   muffled = Choice { picks: [2, 3, 3, 2], reversed: [false, true] }
 
   strict = Scout(bench, stock, layout)
-  (watcher, winner, loser) = each((strict, muffled, flat), (strict.lenient(2.0), flat, muffled))
-  bar = watcher.score_below(loser, worst) else panic("it can be calculated")
-  expect watcher.score_below(winner, bar) is not none
+  (scout, winner, loser) = each((strict, muffled, flat), (strict.lenient(2.0), flat, muffled))
+  bar = scout.score_below(loser, worst_score) else panic("it can be calculated")
+  expect scout.score_below(winner, bar) is not none
 }
 
 type Tolerance = exact | tight | loose
@@ -89,18 +89,18 @@ test "a scout that has learned every choice's faults finds the same misses as th
   )
   layout = layout_of("{first_order}; coil L2 w x; capacitor C2 x ground")
 
-  var watcher = Scout(bench, stock, layout), misses = List<(Choice, F64)>()
+  var scout = Scout(bench, stock, layout), misses = List<(Choice, F64)>()
   for bits in 0..4 {
     choice = Choice { picks: [4, 5, bits % 2, 2 + bits / 2], reversed: [false, false] }
     :unsafe(faults) = design.judge(bench, stock, layout, choice) else panic("no builds match")
     for fault in faults {
-      if bench.electrical.has(fault.hz()) { _ = watcher.learn(fault) }
+      if bench.electrical.has(fault.hz()) { _ = scout.learn(fault) }
     }
 
     misses.push((choice, largest_miss(faults)))
   }
 
   for (choice, miss) in misses {
-    expect watcher.score_below(choice, worst) is some(score) and score.miss.is_near(miss, 1e-6)
+    expect scout.score_below(choice, worst_score) is some(score) and score.miss.is_near(miss, 1e-6)
   }
 }

@@ -56,15 +56,15 @@ pub fn best_design(
   }
 
   shelf = Shelf(stock, layout) catch shortage { return :short(shortage) }
-  fresh = Scout(bench, stock, layout)
+  scout = Scout(bench, stock, layout)
   if budget.covers(shelf) {
-    var all = Survey(shelf)
-    verdict = settle(fresh, all.best(fresh), watcher => all.best(watcher))
+    var survey = Survey(shelf)
+    verdict = settle(scout, survey.best(scout), corrected => survey.best(corrected))
     return :judged(verdict, :exhaustive)
   }
 
-  leads = parallel.filled_by(budget.runs, seed => search_once(fresh, shelf, seed))
+  leads = parallel.filled_by(budget.runs, seed => search_once(scout, shelf, seed))
   ended = leads.filter_map(lead => lead)
 
-  :judged(follow_leads(fresh, shelf, ended), :heuristic)
+  :judged(follow_leads(scout, shelf, ended), :heuristic)
 }

@@ -5,7 +5,7 @@
 // risen above what it's known to reach.
 import parallel
 import ./design { Choice }
-import ./scout { Score, Scout }
+import ./scout { Score, Scout, perfect_score, worst_score }
 import ./shelf { Shelf }
 
 // The choices are numbered, and taken in batches. No choice scores below its batch's floor.
@@ -15,17 +15,17 @@ pub type Survey { shelf: read Shelf, choices: Int, batch_size: Int, floors: List
 pub fn Survey.new(shelf: Shelf, max_floors: Int = 1_000_000) -> Survey {
   choices = shelf.choice_count() else panic("only a layout within the budget is surveyed")
   batch_size = choices.ceil_div(max_floors)
-  floors = List.filled(choices.ceil_div(batch_size), scout.perfect)
+  floors = List.filled(choices.ceil_div(batch_size), perfect_score)
   Survey { shelf, choices, batch_size, floors }
 }
 
 // Returns the first choice with the best score, or none if no choice has one. The scout has to know
 // all that it did in any earlier call. The cores share `batches_at_once`, with the same bar.
-pub fn Survey.best(edit self, watcher: Scout, batches_at_once: Int = 256) -> Choice? {
+pub fn Survey.best(edit self, scout: Scout, batches_at_once: Int = 256) -> Choice? {
   require batches_at_once >= 1
 
   sizes = @shelf.dial_sizes()
-  var best: Choice? = none, bar = scout.worst, next = 0
+  var best: Choice? = none, bar = worst_score, next = 0
   while next < @floors.size {
     var batches = List<Size>()
     while next < @floors.size and batches.size < batches_at_once {
@@ -33,7 +33,7 @@ pub fn Survey.best(edit self, watcher: Scout, batches_at_once: Int = 256) -> Cho
       next += 1
     }
 
-    results = parallel.map(batches, batch => @try_batch(watcher, sizes, batch, bar))
+    results = parallel.map(batches, batch => @try_batch(scout, sizes, batch, bar))
     for index, (floor, winner) in results {
       @floors[batches[index]] = floor
       if floor < bar { (best, bar) = (winner, floor) }
@@ -46,16 +46,16 @@ pub fn Survey.best(edit self, watcher: Scout, batches_at_once: Int = 256) -> Cho
 // Returns the batch's new floor. If that's below the bar, it's the score of the choice beside it.
 fn Survey.try_batch(
   self,
-  watcher: Scout,
+  scout: Scout,
   sizes: [Size],
   batch: Size,
   bar: Score,
 ) -> (Score, Choice?) {
-  var floor = scout.worst, winner: Choice? = none
+  var floor = worst_score, winner: Choice? = none
   first = batch * @batch_size
   for number in first..min(first + @batch_size, @choices) {
     choice = @shelf.choice_at(dials_at(number, sizes)) else continue
-    score = watcher.score_up_to(choice, min(floor, bar))
+    score = scout.score_up_to(choice, min(floor, bar))
     if score < floor { (floor, winner) = (score, choice) }
   }
 

@@ -11,10 +11,10 @@ test "the dials come to every setting once" (counts: [Count; 4]) {
 }
 
 // The plain way is to score every choice in full, each time.
-fn plain_scores(watcher: Scout, shelf: Shelf, choices: Size) -> List<Score> {
+fn plain_scores(scout: Scout, shelf: Shelf, choices: Size) -> List<Score> {
   List.filled_by(choices, number => {
-    choice = shelf.choice_at(dials_at(number, shelf.dial_sizes())) else return scout.worst
-    watcher.score_below(choice, scout.worst) else scout.worst
+    choice = shelf.choice_at(dials_at(number, shelf.dial_sizes())) else return worst_score
+    scout.score_below(choice, worst_score) else worst_score
   })
 }
 
@@ -41,18 +41,18 @@ test "as the scout learns, it finds what scoring every choice again does" (
   )
   shelf = Shelf(stock, layout)
 
-  var watcher = Scout(bench, stock, layout)
-  var all = Survey(shelf, [1, 7, 299, 300][max_floors - 1])
+  var scout = Scout(bench, stock, layout)
+  var survey = Survey(shelf, [1, 7, 299, 300][max_floors - 1])
   for _ in 0..4 {
-    best = all.best(watcher, batches_at_once) else panic("it can be calculated")
-    scores = plain_scores(watcher, shelf, 6 * 5 * 5 * 2)
+    best = survey.best(scout, batches_at_once) else panic("it can be calculated")
+    scores = plain_scores(scout, shelf, 6 * 5 * 5 * 2)
     lowest = scores.find_min_by(score => score) else panic("there are choices")
     expect best == shelf.choice_at(dials_at(lowest, shelf.dial_sizes()))
-    for number, score in scores { expect all.floors[number / all.batch_size] <= score }
+    for number, score in scores { expect survey.floors[number / survey.batch_size] <= score }
 
     :unsafe(faults) = design.judge(bench, stock, layout, best) else return
     for fault in faults {
-      if bench.electrical.has(fault.hz()) { _ = watcher.learn(fault) }
+      if bench.electrical.has(fault.hz()) { _ = scout.learn(fault) }
     }
   }
 }

@@ -2,11 +2,9 @@
 import ./band { Band }
 import ./complex { Complex }
 import ./curve { Curve }
-import ./job { DriverFiles, Job, Protection }
+import ./job { Job, Protection }
 import ./mistake { Mistake }
-
-const audible = Band { low: 20.0, high: 20000.0 }
-const third_octave = 1.2599210498948732  // As a ratio of frequencies.
+import ./reach { nearly_covers }
 
 pub data Driver { name: Text, loudness: Curve, impedance: Curve }
 
@@ -43,7 +41,7 @@ pub type Bench {
   claim every limit in @limits { @electrical.covers(limit.band) }
 
   // From 20 to 20000 Hz, no more than a third of an octave at either end of an impedance file goes
-  // unjudged.
+  // unjudged. The figures are spelled out on purpose, as `nearly_covers` explains.
   claim every driver in @drivers {
     nearly_covers(@electrical, driver.impedance.band, Band { low: 20.0, high: 20000.0 })
   }
@@ -60,39 +58,12 @@ pub fn Bench.new(job: Job, take drivers: List<Driver>) -> Bench {
 
   claim if succeeds { result.hides_little_sound(job) }
 
-  electrical = electrical_band(drivers, job.drivers)
-  if job.level is none { check_loudness_reach(drivers, job) }
-  acoustic = common_band(electrical, drivers.map(driver => driver.loudness.band))
-    else fail Mistake { message: "the loudness and impedance files have no frequency in common" }
-  flatten = acoustic.overlap(job.flatten)
-    else fail Mistake { message: "the band to flatten is outside the measured {acoustic}" }
-
-  // The low end of what's flattened is set by the impedance files, the job or one loudness file.
-  prove flatten.low == electrical.low
-    or flatten.low == job.flatten.low
-    or any driver in drivers { flatten.low == driver.loudness.band.low }
-
-  // So is the high end.
-  prove flatten.high == electrical.high
-    or flatten.high == job.flatten.high
-    or any driver in drivers { flatten.high == driver.loudness.band.high }
-  if flatten.low == flatten.high {
-    fail Mistake {
-      message: "flatness can't be judged at {flatten.low} Hz alone, which is all that every file "
-        + "covers of the band to flatten",
-    }
-  }
-
-  var limits: List<Limit> = [Limit { subject: :load, least: job.least_ohms, band: electrical }]
-  for protection in job.protections {
-    band = Band.between(electrical.low, min(protection.up_to, electrical.high)) else fail Mistake {
-      message: "can't protect {drivers[protection.driver].name} up to {protection.up_to} Hz, as "
-        + "impedance was measured for every driver only over {electrical}",
-    }
-
-    limits.push(Limit { subject: :cut(protection.driver), least: protection.cut, band })
-  }
-
+  reach.refuse_short_impedance_files(job, drivers)
+  electrical = electrical_band(drivers)
+  if job.level is none { reach.refuse_short_loudness_files(job, drivers) }
+  acoustic = acoustic_band(drivers, electrical)
+  flatten = band_to_flatten(job.flatten, acoustic)
+  limits = limits_of(job, drivers, electrical)
   Bench { drivers, electrical, acoustic, flatten, level: job.level, max_gap: job.max_gap, limits }
 }
 
@@ -121,7 +92,8 @@ pub spec fn Bench.is_for(self, job: Job) -> Bool {
 
 // With no level, nothing ties the loudness of what's flattened to the rest. So of what any loudness
 // file covers in the job's band, no more than a third of an octave is left out at either end,
-// unless it's the impedance files that stop short.
+// unless it's the impedance files that stop short. The ratio is spelled out on purpose, as
+// `nearly_covers` explains.
 pub spec fn Bench.hides_little_sound(self, job: Job) -> Bool {
   job.level is not none or every driver in @drivers {
     heard = driver.loudness.band
@@ -141,20 +113,11 @@ spec fn enforces(limit: Limit, protection: Protection, measured: Band) -> Bool {
     and limit.band.high == min(protection.up_to, measured.high)
 }
 
-// The ratio is the cube root of 2.
-spec fn nearly_covers(band: Band, other: Band, wanted: Band) -> Bool {
-  band.low <= max(other.low, wanted.low) * 1.2599210498948732
-    and band.high >= min(other.high, wanted.high) / 1.2599210498948732
-}
-
-// The limits are only judged where every impedance was measured, so one short file could hide a dip
-// that another shows.
-fn electrical_band(drivers: [Driver], files: [DriverFiles]) -> Band {
+// Where every driver's impedance was measured.
+fn electrical_band(drivers: [Driver]) -> Band {
   require drivers.size > 0
   claim if succeeds {
-    every driver in drivers {
-      driver.impedance.band.covers(result) and nearly_covers(result, driver.impedance.band, audible)
-    }
+    every driver in drivers { driver.impedance.band.covers(result) }
   }
 
   claim if succeeds {
@@ -163,66 +126,65 @@ fn electrical_band(drivers: [Driver], files: [DriverFiles]) -> Band {
     }
   }
 
+  // Each end is one file's end, so it's as near to the others' as that file is.
+  claim if succeeds {
+    (any driver in drivers { result.low == driver.impedance.band.low })
+      and any driver in drivers { result.high == driver.impedance.band.high }
+  }
+
   bands = drivers.map(driver => driver.impedance.band)
-  for index, band in bands {
-    if missing_reach(band, bands, audible) is some(reach) {
-      fail Mistake {
-        message: "{files[index].impedance} has to reach {reach}, to come within a third of an "
-          + "octave of the other impedance files",
-      }
-    }
-  }
-
-  prove every band in bands {
-    every driver in drivers { nearly_covers(band, driver.impedance.band, audible) }
-  }
-
   common_band(bands[0], bands)
     else fail Mistake { message: "the drivers' impedance files have no frequency in common" }
 }
 
-// Flatness is only judged where every loudness was measured. With no level to aim for, that part
-// could be made flat at a far lower loudness than the rest.
-fn check_loudness_reach(drivers: [Driver], job: Job) {
+// Where every driver's loudness was measured too.
+fn acoustic_band(drivers: [Driver], electrical: Band) -> Band {
+  // Each end is set by the impedance files, or by one loudness file.
   claim if succeeds {
-    every driver in drivers {
-      every other in drivers {
-        nearly_covers(driver.loudness.band, other.loudness.band, job.flatten)
-      }
-    }
+    (result.low == electrical.low
+        or any driver in drivers { result.low == driver.loudness.band.low })
+      and (result.high == electrical.high
+        or any driver in drivers { result.high == driver.loudness.band.high })
   }
 
-  bands = drivers.map(driver => driver.loudness.band)
-  for index, band in bands {
-    if missing_reach(band, bands, job.flatten) is some(reach) {
-      fail Mistake {
-        message: "{job.drivers[index].loudness} has to reach {reach}, to come within a third of an "
-          + "octave of the other loudness files, or else the job needs `level N dB`",
-      }
-    }
-  }
+  common_band(electrical, drivers.map(driver => driver.loudness.band))
+    else fail Mistake { message: "the loudness and impedance files have no frequency in common" }
 }
 
-// Says how far a file's band has to reach to come within a third of an octave of all the others, or
-// returns none if it does. No file has to make up for another's sweep beyond what's `wanted`.
-fn missing_reach(band: Band, all: [Band], wanted: Band) -> Text? {
-  claim if result is none {
-    every other in all { nearly_covers(band, other, wanted) }
+fn band_to_flatten(wanted: Band, acoustic: Band) -> Band {
+  flatten = acoustic.overlap(wanted)
+    else fail Mistake { message: "the band to flatten is outside the measured {acoustic}" }
+  if flatten.low == flatten.high {
+    fail Mistake {
+      message: "flatness can't be judged at {flatten.low} Hz alone, which is all that every file "
+        + "covers of the band to flatten",
+    }
   }
 
-  latest_start = all.map(other => max(other.low, wanted.low) * third_octave).min()
-    else panic("there's at least one file")
-  earliest_end = all.map(other => min(other.high, wanted.high) / third_octave).max()
-    else panic("there's at least one file")
+  flatten
+}
 
-  // The figures are rounded outward, so that a file that reaches them is accepted.
-  var needs = List<Text>()
-  if band.low > latest_start {
-    needs.push("down to {(latest_start * 10.0).floor() / 10.0} Hz")
+// The amplifier's limit, and then one for each protection.
+fn limits_of(job: Job, drivers: [Driver], electrical: Band) -> List<Limit> {
+  claim if succeeds {
+    result.size == 1 + job.protections.size
+      and identical(result[0], Limit { subject: :load, least: job.least_ohms, band: electrical })
+      and every index, protection in job.protections {
+        enforces(result[index + 1], protection, electrical)
+      }
   }
 
-  if band.high < earliest_end { needs.push("up to {(earliest_end * 10.0).ceil() / 10.0} Hz") }
-  if needs.is_empty() { none } else { needs.join(" and ") }
+  var limits: List<Limit> = [Limit { subject: :load, least: job.least_ohms, band: electrical }]
+  for protection in job.protections {
+    band = Band.between(electrical.low, min(protection.up_to, electrical.high)) else fail Mistake {
+      message: "can't protect {drivers[protection.driver].name} up to {protection.up_to} Hz, as "
+        + "impedance was measured for every driver only over {electrical}",
+    }
+
+    limits.push(Limit { subject: :cut(protection.driver), least: protection.cut, band })
+  }
+
+  limits
 }
 
 fn common_band(first: Band, others: [Band]) -> Band? {

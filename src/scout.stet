@@ -153,8 +153,8 @@ fn Scout.add_stated_build(self, edit score: Score, choice: Choice, bar: Score) {
   for probe in @probes {
     circuit.solve(probe.hz, probe.loads)
     score.miss = max(score.miss, @miss_at(circuit, probe.hz))
-    if probe.sounds is some(sounds) {
-      deviation.add(response.summed_level(circuit, sounds, choice.reversed))
+    if probe.has_sounds() {
+      deviation.add(response.summed_level(circuit, probe.sounds, choice.reversed))
       score.squares = deviation.squares
     }
 
@@ -172,10 +172,12 @@ fn Scout.add_other_builds(self, edit score: Score, choice: Choice, bar: Score) {
   for probe in @build_probes {
     guide.solve(probe.hz, probe.loads)
     var builds = @culprits.map(culprit => kit.corner_near(culprit)) + @least_safe(guide, probe.hz)
-    if @bench.max_gap is not none and probe.sounds is some(sounds) {
+    if @bench.max_gap is not none and probe.has_sounds() {
       for sign in [1.0, -1.0] {
         builds.push(
-          guide.lowest(solved => sign * response.summed_level(solved, sounds, choice.reversed))
+          guide.lowest(
+            solved => sign * response.summed_level(solved, probe.sounds, choice.reversed)
+          )
         )
       }
     }
@@ -186,9 +188,10 @@ fn Scout.add_other_builds(self, edit score: Score, choice: Choice, bar: Score) {
       score.miss = max(score.miss, @miss_at(circuit, probe.hz))
     }
 
-    if @bench.max_gap is some(most) and probe.sounds is some(sounds) {
+    if @bench.max_gap is some(most) and probe.has_sounds() {
       circuits.push(guide.stated)
-      levels = circuits.map(circuit => response.summed_level(circuit, sounds, choice.reversed))
+      levels =
+        circuits.map(circuit => response.summed_level(circuit, probe.sounds, choice.reversed))
       score.miss = max(score.miss, span(levels) - most)
     }
 

@@ -17,8 +17,17 @@ pub fn difference(bench: Bench, kit: Kit, builds: [Build], reversed: [Bool]) -> 
   claim bench.flatten.has(result.widest.hz)
   claim are_within(bench, kit, builds, reversed, result.widest.decibels)
 
-  gaps = parallel.map(ripple_probes(bench), probe => gap_at(probe, kit, builds, reversed))
+  probes = ripple_probes(bench)
+  gaps = parallel.map(probes, probe => gap_at(probe, kit, builds, reversed))
   widest = gaps[highest_of(gaps.map(gap => gap.decibels))]
+
+  // Each probe's builds are within its own gap, and so within the widest.
+  prove every index, probe in probes {
+    are_within_at(probe, kit, builds, reversed, widest.decibels)
+  } by {
+    prove are_within_at(probe, kit, builds, reversed, gaps[index].decibels)
+    prove widest.decibels.is_nan() or gaps[index].decibels <= widest.decibels
+  }
 
   // Gaps that tie on paper, such as those that a resistor makes, can differ by rounding.
   hz = gaps.first_where(gap => gap.decibels >= widest.decibels - rounding_error)?.hz else widest.hz
@@ -96,8 +105,7 @@ pub fn worst_ripple(bench: Bench, kit: Kit, builds: [Build], reversed: [Bool]) -
 fn level_at(probe: Probe, kit: Kit, build: Build, reversed: [Bool]) -> F64 {
   var circuit = kit.circuit(build)
   circuit.solve(probe.hz, probe.loads)
-  sounds = probe.sounds else panic("ripple is judged at this probe")
-  response.summed_level(circuit, sounds, reversed)
+  response.summed_level(circuit, probe.sounds, reversed)
 }
 
 // NaN counts as the highest of all, so that it can't be passed over.

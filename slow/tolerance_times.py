@@ -12,7 +12,7 @@ import time
 from pathlib import Path
 
 sys.path.insert(0, str(Path(__file__).resolve().parent.parent / "test"))
-from build_as_printed import EXAMPLE, with_pins, with_tolerances, write_large_job
+from support.jobs import EXAMPLE, with_pins, with_tolerances, write_large_job
 
 with tempfile.TemporaryDirectory() as scratch:
     large = Path(scratch) / "large"

@@ -1,71 +1,17 @@
 #!/usr/bin/env python3
-"""Builds the speaker from the printed report alone, and checks it against the job's files.
-
-It shares no code or method with the program: the circuit is solved with a nodal matrix.
-"""
-import bisect
-import cmath
+"""Builds the speaker from the printed report alone, and checks it against the job's files."""
 import csv
 import itertools
 import math
 import os
 import re
-import shutil
 import statistics
 import subprocess
 from collections import Counter
 from pathlib import Path
 
-EXAMPLE = Path(__file__).resolve().parent.parent / "examples" / "monitors"
-
-
-class Curve:
-    def __init__(self, path, magnitude):
-        rows = [line.split() for line in path.read_text().splitlines() if line[0] != "*"]
-        self.hz = [float(row[0]) for row in rows]
-        self.values = [cmath.rect(magnitude(float(v)), math.radians(float(p))) for _, v, p in rows]
-        self.degrees = [float(row[2]) for row in rows]
-        self.is_unwrapped = path.suffix == ".frd" and any(abs(p) > 360 for p in self.degrees)
-
-    def at(self, hz):
-        assert self.hz[0] <= hz <= self.hz[-1], f"{hz} Hz wasn't measured"
-        i = max(bisect.bisect_left(self.hz, hz), 1)
-        share = math.log(hz / self.hz[i - 1]) / math.log(self.hz[i] / self.hz[i - 1])
-        value = self.values[i - 1] * (self.values[i] / self.values[i - 1]) ** share
-        if not self.is_unwrapped:
-            return value
-        degrees = (1 - share) * self.degrees[i - 1] + share * self.degrees[i]
-        return cmath.rect(abs(value), math.radians(degrees))
-
-
-def part_impedance(item, hz, scale):
-    number, unit = item["value"].split()
-    value, s = float(number) * scale, 2j * math.pi * hz
-    ideal = {"ohm": value, "mH": s * value / 1e3, "uF": 1e6 / (s * value)}[unit]
-    return ideal + float(item["resistance"] or 0)
-
-
-def solve(branches):
-    """Feeds one amp into the input. Returns each node's volts, so amp's is the impedance."""
-    nodes = sorted({node for a, b, _ in branches for node in (a, b)} - {"ground"})
-    rows = [[0j] * len(nodes) + [node == "amp"] for node in nodes]
-    for a, b, impedance in branches:
-        for here, there in ((a, b), (b, a)):
-            if here != "ground":
-                rows[nodes.index(here)][nodes.index(here)] += 1 / impedance
-                if there != "ground":
-                    rows[nodes.index(here)][nodes.index(there)] -= 1 / impedance
-    for i in range(len(nodes)):
-        rows[i:] = sorted(rows[i:], key=lambda row: -abs(row[i]))
-        rows[i] = [x / rows[i][i] for x in rows[i]]
-        for j, row in enumerate(rows):
-            if j != i and row[i]:
-                rows[j] = [x - row[i] * y for x, y in zip(row, rows[i])]
-    return {"ground": 0, **{node: row[-1] for node, row in zip(nodes, rows)}}
-
-
-def decibels(value):
-    return 20 * math.log10(abs(value))
+from support.jobs import EXAMPLE, with_pins, with_tolerances, write_distant_job, write_large_job
+from support.solver import Curve, decibels, part_impedance, solve
 
 
 def check(folder, most_ripple=0.5):
@@ -169,68 +115,6 @@ def check_worst_sound(section, job, builds, level, low, high):
     assert printed - 0.01 < max(gaps) <= printed
     assert abs(place - judged[gaps.index(max(gaps))]) <= 0.05
     assert all(max(gaps) <= float(most) for most in re.findall(r"match (\S+) dB", job))
-
-
-THREE_WAY = """
-amplifier 6 ohm; flatten 80 to 18000 Hz
-driver woofer woofer.frd woofer.zma; driver mid mid.frd mid.zma
-driver tweeter tweeter.frd tweeter.zma
-protect tweeter by 25 dB up to 850 Hz; protect mid by 12 dB up to 160 Hz; unprotected woofer
-layout three-way
-coil L1 amp w; capacitor C1 w d; resistor R1 d ground; connect woofer w ground
-resistor R2 amp a; capacitor C2 a b; coil L2 b ground; coil L3 b m; capacitor C3 m ground
-connect mid m ground
-resistor R3 amp e; capacitor C4 e f; coil L4 f ground; capacitor C5 f t; resistor R4 t ground
-connect tweeter t ground
-"""
-
-
-def write_large_job(folder):
-    """A three-way speaker with 13 parts, and 20,001 lines in each measurement."""
-    folder.mkdir()
-    (folder / "job.txt").write_text(THREE_WAY.replace(";", "\n"))
-    (folder / "stock.csv").write_text((EXAMPLE / "stock.csv").read_text())
-    frequencies = [20 * 1000 ** (i / 20000) for i in range(20001)]
-    for name, db, low, high in (("woofer", 87, 50, 3e3), ("mid", 90, 160, 7e3), ("tweeter", 92, 850, 24e3)):
-        with (folder / f"{name}.frd").open("w") as frd, (folder / f"{name}.zma").open("w") as zma:
-            for hz in frequencies:
-                s, t = 1j * hz / low, 1j * hz / high
-                flight = cmath.exp(-2j * math.pi * hz / 343)  # The phase wraps dozens of times.
-                sound = 10 ** (db / 20) * s * s / (s * s + 1.3 * s + 1) / (t * t + 1.2 * t + 1) * flight
-                load = 5.8 + 4 * t + 6 * s / (s * s + 0.4 * s + 1)
-                print(hz, decibels(sound), math.degrees(cmath.phase(sound)), file=frd)
-                print(hz, abs(load), math.degrees(cmath.phase(load)), file=zma)
-
-
-def write_distant_job(folder):
-    """The example with a meter's time of flight left in, so that its phase takes long steps."""
-    shutil.copytree(EXAMPLE, folder)
-    for path in folder.glob("*.frd"):
-        curve, degrees = Curve(path, lambda db: 10 ** (db / 20)), 0
-        with path.open("w") as frd:
-            for hz, value, written in zip(curve.hz, curve.values, curve.degrees):
-                degrees += math.remainder(written - degrees, 360)
-                print(hz, decibels(value), degrees - 360 * hz / 343, file=frd)
-
-
-def with_tolerances(source, folder, setting):
-    """Copies a job, with 10% capacitors, 5% coils and resistors, and one more setting."""
-    shutil.copytree(source, folder)
-    titles, *rows = (source / "stock.csv").read_text().splitlines()
-    rows = [row + (",10%" if "uF" in row else ",5%") for row in rows]
-    (folder / "stock.csv").write_text("\n".join([titles + ",tolerance", *rows]))
-    (folder / "job.txt").write_text(setting + "\n" + (source / "job.txt").read_text())
-    return folder
-
-
-def with_pins(source, folder, **pins):
-    """Copies a job, and pins the parts with these names in each of its layouts."""
-    shutil.copytree(source, folder)
-    job = (source / "job.txt").read_text()
-    for part, item in pins.items():
-        job = re.sub(rf"(?m)^ *\w+ +{part} .*", rf"\g<0> use {item}", job)
-    (folder / "job.txt").write_text(job)
-    return folder
 
 
 if __name__ == "__main__":

@@ -1,0 +1,56 @@
+"""A second solver, to check the program's figures.
+
+It shares no code or method with the program: the circuit is solved with a nodal matrix.
+"""
+import bisect
+import cmath
+import math
+
+
+class Curve:
+    def __init__(self, path, magnitude):
+        rows = [line.split() for line in path.read_text().splitlines() if line[0] != "*"]
+        self.hz = [float(row[0]) for row in rows]
+        self.values = [cmath.rect(magnitude(float(v)), math.radians(float(p))) for _, v, p in rows]
+        self.degrees = [float(row[2]) for row in rows]
+        self.is_unwrapped = path.suffix == ".frd" and any(abs(p) > 360 for p in self.degrees)
+
+    def at(self, hz):
+        assert self.hz[0] <= hz <= self.hz[-1], f"{hz} Hz wasn't measured"
+        i = max(bisect.bisect_left(self.hz, hz), 1)
+        share = math.log(hz / self.hz[i - 1]) / math.log(self.hz[i] / self.hz[i - 1])
+        value = self.values[i - 1] * (self.values[i] / self.values[i - 1]) ** share
+        if not self.is_unwrapped:
+            return value
+        degrees = (1 - share) * self.degrees[i - 1] + share * self.degrees[i]
+        return cmath.rect(abs(value), math.radians(degrees))
+
+
+def part_impedance(item, hz, scale):
+    number, unit = item["value"].split()
+    value, s = float(number) * scale, 2j * math.pi * hz
+    ideal = {"ohm": value, "mH": s * value / 1e3, "uF": 1e6 / (s * value)}[unit]
+    return ideal + float(item["resistance"] or 0)
+
+
+def solve(branches):
+    """Feeds one amp into the input. Returns each node's volts, so amp's is the impedance."""
+    nodes = sorted({node for a, b, _ in branches for node in (a, b)} - {"ground"})
+    rows = [[0j] * len(nodes) + [node == "amp"] for node in nodes]
+    for a, b, impedance in branches:
+        for here, there in ((a, b), (b, a)):
+            if here != "ground":
+                rows[nodes.index(here)][nodes.index(here)] += 1 / impedance
+                if there != "ground":
+                    rows[nodes.index(here)][nodes.index(there)] -= 1 / impedance
+    for i in range(len(nodes)):
+        rows[i:] = sorted(rows[i:], key=lambda row: -abs(row[i]))
+        rows[i] = [x / rows[i][i] for x in rows[i]]
+        for j, row in enumerate(rows):
+            if j != i and row[i]:
+                rows[j] = [x - row[i] * y for x, y in zip(row, rows[i])]
+    return {"ground": 0, **{node: row[-1] for node, row in zip(nodes, rows)}}
+
+
+def decibels(value):
+    return 20 * math.log10(abs(value))

@@ -1,7 +1,6 @@
 #!/usr/bin/env python3
 """Builds the speaker from the printed report alone, and checks it against the job's files."""
 import csv
-import itertools
 import math
 import os
 import re
@@ -11,110 +10,155 @@ from collections import Counter
 from pathlib import Path
 
 from support.jobs import EXAMPLE, with_pins, with_tolerances, write_distant_job, write_large_job
-from support.solver import Curve, decibels, part_impedance, solve
+from support.solver import Speaker, decibels
 
 
-def check(folder, most_ripple=0.5):
-    report = subprocess.check_output([os.environ["PROGRAM"], folder], text=True)
-    job = (folder / "job.txt").read_text()
-    stock = {item["id"]: item for item in csv.DictReader((folder / "stock.csv").open())}
-    parts = re.findall(r"\((\S+)(?:, pinned)?\) +(\S+) to (\S+)\n", report)
-    drivers = re.findall(r"(\S+) +\S+ polarity +\+ to (\S+), - to (\S+)", report)
-    loudness = {n: Curve(folder / f"{n}.frd", lambda db: 10 ** (db / 20)) for n, _, _ in drivers}
-    impedance = {n: Curve(folder / f"{n}.zma", float) for n, _, _ in drivers}
+class Run:
+    """A job, the report that the program prints for it, and the speaker that's wired as printed."""
 
-    stated = (1,) * len(parts)  # A build has a factor for each part's value.
+    def __init__(self, folder):
+        self.job = (folder / "job.txt").read_text()
+        self.least_ohms = float(re.search(r"amplifier (\S+) ohm", self.job)[1])
+        self.protections = re.findall(r"protect (\S+) by (\S+) dB up to (\S+) Hz", self.job)
+        self.stock = {item["id"]: item for item in csv.DictReader((folder / "stock.csv").open())}
 
-    def measure(hz, build=stated):
-        volts = solve([(a, b, part_impedance(stock[item], hz, k)) for (item, a, b), k in zip(parts, build)]
-                      + [(a, b, impedance[name].at(hz)) for name, a, b in drivers])
-        return abs(volts["amp"]), {n: (volts[a] - volts[b]) / volts["amp"] for n, a, b in drivers}
+        self.report = subprocess.check_output([os.environ["PROGRAM"], folder], text=True)
+        self.flattened = figures(r"flatness +(\S+) to (\S+) Hz", self.report)
+        parts = re.findall(r"\((\S+)(?:, pinned)?\) +(\S+) to (\S+)\n", self.report)
+        drivers = re.findall(r"(\S+) +\S+ polarity +\+ to (\S+), - to (\S+)", self.report)
+        self.speaker = Speaker(folder, [(self.stock[item], a, b) for item, a, b in parts], drivers)
 
-    def level(hz, build=stated):
-        return decibels(sum(loudness[name].at(hz) * v for name, v in measure(hz, build)[1].items()))
+    def section(self, title):
+        """The rest of the report's section that starts with these words."""
+        return self.report.split(f"\n{title}")[1].split("\n\n")[0]
 
-    shopping = report.split("Shopping list")[1].split("\n\n")[0]
-    bought = {item: int(count) for count, item in re.findall(r"\n +(\d+)  (\S+)", shopping)}
-    assert parts and bought == Counter(item for item, _, _ in parts * 2)
-    assert all(count <= int(stock[item]["count"]) for item, count in bought.items())
 
-    winner = job.split(f"layout {shopping.split()[3]}\n")[1].split("layout ")[0]
-    pins = re.findall(r"(\S+) +\S+ +\S+ +use (\S+)", winner)
-    assert pins == re.findall(r"\n  (\S+) .*\((\S+), pinned\)", report)
+def figures(pattern, text):
+    found = re.search(pattern, text)
+    assert found, f"the report has nothing like {pattern}"
+    return [float(figure) for figure in found.groups()]
 
+
+def check(folder, most_ripple=0.5, reverses_a_driver=False, pins=None):
+    """Any failure names the job, and the traceback names the check."""
+    try:
+        run = Run(folder)
+        check_stock(run)
+        check_pins(run)
+        check_limits(run)
+        check_flatness(run, most_ripple)
+        check_table(run)
+
+        has_tolerances = "tolerance" in run.speaker.parts[0][0]
+        assert ("Worst builds" in run.report) == has_tolerances, "worst builds go with tolerances"
+        if has_tolerances:
+            check_worst_limits(run)
+            check_worst_sound(run)
+        assert not reverses_a_driver or "REVERSED" in run.report, "a driver should be reversed"
+        assert pins in (None, run.report.count("pinned")), f"{pins} parts should be pinned"
+    except Exception as error:
+        raise AssertionError(f"in the job {folder.name}: {error!r}") from error
+
+
+def check_stock(run):
+    rows = re.findall(r"\n +(\d+)  (\S+)", run.section("Shopping list"))
+    bought = {item: int(count) for count, item in rows}
+    needed = Counter(item["id"] for item, _, _ in run.speaker.parts * 2)
+    assert needed and bought == needed, f"it buys {bought}, and the wiring needs {needed}"
+    for item, count in bought.items():
+        assert count <= int(run.stock[item]["count"]), f"there aren't {count} of {item}"
+
+
+def check_pins(run):
+    winner = run.section("Shopping list for two speakers:").split()[0]
+    layout = run.job.split(f"layout {winner}\n")[1].split("layout ")[0]
+    pinned = re.findall(r"(\S+) +\S+ +\S+ +use (\S+)", layout)
+    marked = re.findall(r"\n  (\S+) .*\((\S+), pinned\)", run.report)
+    assert pinned == marked, f"the job pins {pinned}, and the wiring marks {marked}"
+
+
+def check_limits(run):
+    speaker, result = run.speaker, run.section("Result")
     frequencies = {20 * 1000 ** (i / 2000) for i in range(2001)}
-    frequencies.update(hz for curve in impedance.values() for hz in curve.hz)
-    readings = {hz: measure(hz) for hz in frequencies}
+    frequencies.update(hz for curve in speaker.impedance.values() for hz in curve.hz)
+    readings = {hz: speaker.measure(hz) for hz in frequencies}
+
     lowest = min(ohms for ohms, _ in readings.values())
-    assert lowest >= float(re.search(r"amplifier (\S+) ohm", job)[1])
-    assert abs(lowest - float(re.search(r"falls to (\S+) ohm", report.split("Result")[1])[1])) < 0.011
-    result = report.split("Result")[1]
-    for name, cut, top in re.findall(r"protect (\S+) by (\S+) dB up to (\S+) Hz", job):
+    [printed] = figures(r"falls to (\S+) ohm", result)
+    assert lowest >= run.least_ohms, f"the impedance falls to {lowest}"
+    assert abs(lowest - printed) < 0.011, f"the impedance falls to {lowest}, not {printed}"
+
+    for name, cut, top in run.protections:
         bass = [drive for hz, (_, drive) in readings.items() if hz <= float(top)]
-        least = min(-decibels(drive[name]) for drive in bass + [measure(float(top))[1]])
-        assert least >= float(cut)
-        assert re.search(rf"bass at {name} +20 to {top} Hz", report)
-        printed = re.search(rf"bass at {name} is cut by (\S+) dB .* \(limit {cut} dB\)", result)
-        assert 0 <= least - float(printed[1]) < 0.011
+        least = min(-decibels(drive[name]) for drive in bass + [speaker.measure(float(top))[1]])
+        [printed] = figures(rf"bass at {name} is cut by (\S+) dB .* \(limit {cut} dB\)", result)
+        assert least >= float(cut), f"{name}'s bass is cut by {least}"
+        assert 0 <= least - printed < 0.011, f"{name}'s bass is cut by {least}, not {printed}"
+        assert re.search(rf"bass at {name} +20 to {top} Hz", run.report), f"{name}'s band isn't given"
 
-    low, high = map(float, re.search(r"flatness +(\S+) to (\S+) Hz", report).groups())
-    levels = [level(low * (high / low) ** (i / 999)) for i in range(999)]
-    mean = sum(levels) / len(levels)
-    ripple = math.sqrt(sum((x - mean) ** 2 for x in levels) / len(levels))
-    assert abs(ripple - float(re.search(r"a ripple of (\S+) dB", report)[1])) < 0.02
-    assert ripple < most_ripple, "the search should flatten these drivers well"
 
-    worst, center = map(float, re.search(r"stays within (\S+) dB of (\S+) dB", report).groups())
-    measured = {hz for curve in loudness.values() for hz in curve.hz if low <= hz <= high}
-    farthest = max(abs(x - center) for x in levels + [level(hz) for hz in measured])
-    assert abs(farthest - worst) < 0.056  # The center is rounded to 0.1 dB, and the distance to 0.01.
+def check_flatness(run, most_ripple):
+    speaker, (low, high) = run.speaker, run.flattened
+    levels = [speaker.level(low * (high / low) ** (i / 999)) for i in range(999)]
+    ripple = statistics.pstdev(levels)
+    [printed] = figures(r"a ripple of (\S+) dB", run.report)
+    assert abs(ripple - printed) < 0.02, f"the ripple is {ripple}, not {printed}"
+    assert ripple < most_ripple, f"the search should flatten these drivers to less than {ripple}"
 
-    rows = [list(map(float, row.split())) for row in report.split("Response\n")[1].splitlines()[1:]]
-    assert len(rows) == 31
+    # The center is rounded to 0.1 dB, and the distance to 0.01.
+    worst, center = figures(r"stays within (\S+) dB of (\S+) dB", run.report)
+    measured = {hz for curve in speaker.loudness.values() for hz in curve.hz if low <= hz <= high}
+    farthest = max(abs(level - center) for level in levels + [speaker.level(hz) for hz in measured])
+    assert abs(farthest - worst) < 0.056, f"the sound strays by {farthest}, not {worst}"
+
+
+def check_table(run):
+    rows = [list(map(float, row.split())) for row in run.section("Response\n").splitlines()[1:]]
+    assert len(rows) == 31, f"the table has {len(rows)} rows"
     for hz, ohms, *printed in rows:
-        load, drive = measure(hz)
-        assert abs(load - ohms) < 0.0051
+        load, _ = run.speaker.measure(hz)
+        assert abs(load - ohms) < 0.0051, f"the impedance at {hz} Hz is {load}, not {ohms}"
         if printed:
-            expected = [level(hz)] + [decibels(loudness[n].at(hz) * drive[n]) for n, _, _ in drivers]
-            assert len(printed) == len(expected)
-            assert all(abs(a - b) < 0.051 for a, b in zip(printed, expected))
-
-    assert ("Worst builds" in report) == ("tolerance" in stock[parts[0][0]])
-    if "Worst builds" in report:
-        shares = [float(stock[item]["tolerance"][:-1]) / 100 for item, _, _ in parts]
-        builds = [stated, *itertools.product(*((1 - share, 1 + share) for share in shares))]
-        section = report.split("Worst builds")[1].split("\n\n")[0]
-        check_worst_limits(section, job, builds, measure)
-        check_worst_sound(section, job, builds, level, low, high)
-    return report
+            levels = [run.speaker.level(hz), *map(decibels, run.speaker.sounds(hz))]
+            problem = f"the levels at {hz} Hz are {levels}, not {printed}"
+            assert len(printed) == len(levels), problem
+            assert all(abs(a - b) < 0.051 for a, b in zip(printed, levels)), problem
 
 
-def check_worst_limits(section, job, builds, measure):
+def check_worst_limits(run):
     """No build is worse than the printed figure, and one is that bad at the printed frequency."""
+    section, builds = run.section("Worst builds"), run.speaker.builds()
     named = {float(hz) for hz in re.findall(r"at (\S+) Hz", section)}
     frequencies = named | {20 * 1000 ** (i / 100) for i in range(101)}
-    readings = [(hz, *measure(hz, build)) for hz in frequencies for build in builds]
-    limits = [("falls to", re.search(r"amplifier (\S+)", job)[1], [(hz, z) for hz, z, _ in readings])]
-    for name, cut, top in re.findall(r"protect (\S+) by (\S+) dB up to (\S+) Hz", job):
+    readings = [(hz, *run.speaker.measure(hz, build)) for hz in frequencies for build in builds]
+    limits = [("falls to", run.least_ohms, [(hz, ohms) for hz, ohms, _ in readings])]
+    for name, cut, top in run.protections:
         cuts = [(hz, -decibels(drive[name])) for hz, _, drive in readings if hz <= float(top)]
-        limits.append((f"{name} is cut by", cut, cuts))
+        limits.append((f"{name} is cut by", float(cut), cuts))
     for words, limit, values in limits:
-        printed, place = map(float, re.search(rf"{words} (\S+) \S+ at (\S+) Hz", section).groups())
-        assert float(limit) <= printed <= min(value for _, value in values)
-        assert min(value for hz, value in values if hz == place) < printed + 0.011
+        printed, place = figures(rf"{words} (\S+) \S+ at (\S+) Hz", section)
+        lowest = min(value for _, value in values)
+        there = min(value for hz, value in values if hz == place)
+        assert limit <= printed <= lowest, f"`{words} {printed}` isn't from {limit} to {lowest}"
+        assert there < printed + 0.011, f"`{words} {printed}` is {there} at {place} Hz"
 
 
-def check_worst_sound(section, job, builds, level, low, high):
+def check_worst_sound(run):
+    section, (low, high) = run.section("Worst builds"), run.flattened
     steps = math.ceil(24 * math.log2(high / low))
     judged = [low * (high / low) ** (i / steps) for i in range(steps + 1)]
-    curves = [[level(hz, build) for hz in judged] for build in builds]
-    assert f"ripple reaches {max(map(statistics.pstdev, curves)):.2f} dB" in section
+    curves = [[run.speaker.level(hz, build) for hz in judged] for build in run.speaker.builds()]
+    ripple = max(map(statistics.pstdev, curves))
+    assert f"ripple reaches {ripple:.2f} dB" in section, f"the worst ripple is {ripple}"
 
     gaps = [max(levels) - min(levels) for levels in zip(*curves)]
-    printed, place = map(float, re.search(r"differ by (\S+) dB at (\S+) Hz", section).groups())
-    assert printed - 0.01 < max(gaps) <= printed
-    assert abs(place - judged[gaps.index(max(gaps))]) <= 0.05
-    assert all(max(gaps) <= float(most) for most in re.findall(r"match (\S+) dB", job))
+    widest = max(gaps)
+    hz = judged[gaps.index(widest)]
+    printed, place = figures(r"differ by (\S+) dB at (\S+) Hz", section)
+    assert printed - 0.01 < widest <= printed, f"the speakers differ by {widest}, not {printed}"
+    assert abs(place - hz) <= 0.05, f"the speakers differ most at {hz} Hz, not {place}"
+    for most in re.findall(r"match (\S+) dB", run.job):
+        assert widest <= float(most), f"the speakers differ by {widest}, which breaks `match`"
 
 
 if __name__ == "__main__":
@@ -123,10 +167,10 @@ if __name__ == "__main__":
     write_distant_job(Path("distant"))
     check(Path("distant"))
     write_large_job(Path("large"))
-    assert "REVERSED" in check(Path("large")), "a reversed driver should be among those checked"
+    check(Path("large"), reverses_a_driver=True)
 
     # There's just one pair of C180, and C1 is given it when nothing is pinned.
     kept = with_pins(EXAMPLE, Path("kept"), L1="L220", C3="C180")
-    assert check(kept, most_ripple=0.6).count("pinned") == 2
+    check(kept, most_ripple=0.6, pins=2)
     check(with_tolerances(kept, Path("kept-matched"), "match 2 dB"), most_ripple=0.75)
     check(with_pins(Path("large"), Path("large-kept"), L1="L220", C5="C056", R4="R100"))

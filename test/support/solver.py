@@ -4,6 +4,7 @@ It shares no code or method with the program: the circuit is solved with a nodal
 """
 import bisect
 import cmath
+import itertools
 import math
 
 
@@ -54,3 +55,35 @@ def solve(branches):
 
 def decibels(value):
     return 20 * math.log10(abs(value))
+
+
+class Speaker:
+    """A crossover and its drivers. A build has a factor for each part's value.
+
+    Each part is a row of stock.csv and two nodes. Each driver is a name, whose files are in the
+    folder, and the nodes of its + and - terminals.
+    """
+
+    def __init__(self, folder, parts, drivers):
+        self.parts, self.drivers = parts, drivers
+        self.loudness = {n: Curve(folder / f"{n}.frd", lambda db: 10 ** (db / 20)) for n, _, _ in drivers}
+        self.impedance = {n: Curve(folder / f"{n}.zma", float) for n, _, _ in drivers}
+        self.stated = (1,) * len(parts)
+
+    def builds(self):
+        shares = [float(item["tolerance"][:-1]) / 100 for item, _, _ in self.parts]
+        return [self.stated, *itertools.product(*((1 - share, 1 + share) for share in shares))]
+
+    def measure(self, hz, build=None):
+        """Returns the amplifier's load in ohms, and each driver's share of its voltage."""
+        parts = zip(self.parts, build or self.stated)
+        volts = solve([(a, b, part_impedance(item, hz, factor)) for (item, a, b), factor in parts]
+                      + [(a, b, self.impedance[name].at(hz)) for name, a, b in self.drivers])
+        return abs(volts["amp"]), {n: (volts[a] - volts[b]) / volts["amp"] for n, a, b in self.drivers}
+
+    def sounds(self, hz, build=None):
+        """Each driver's sound pressure."""
+        return [self.loudness[name].at(hz) * drive for name, drive in self.measure(hz, build)[1].items()]
+
+    def level(self, hz, build=None):
+        return decibels(sum(self.sounds(hz, build)))
